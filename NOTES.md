@@ -1,0 +1,21 @@
+# Notes
+
+## Open questions
+SPEC.md is a brief, so these were decided without the owner.
+
+- **Where do the expected contents come from?** From `must` and `may` lines that the instructor's
+  workload puts in the recording. Recovery prints the files that it finds, and that text is compared.
+- **Can a write be torn?** No. The spec only says that a write may be lost, so each block is written
+  whole or not at all.
+- **What is the score?** The share of distinct cases that pass. Merged cases count once.
+- **Is a student's code hostile?** It's taken to be buggy, and no worse. It gets a private copy and
+  a time limit, but no sandbox.
+
+## Rules that must always hold
+1. No crash takes away a write that a completed flush made safe.
+2. Identical disks with the same expected contents are checked once, and different ones are never
+   merged.
+3. The case in my report is my earliest failing one in the recording, whichever check finished first.
+4. The steps in my report repeat that very case.
+5. I get full marks only if every case passed, and the grader's own trouble never fails a case.
+6. Each check has a disk to itself, ends within its time limit, and leaves nothing behind.
