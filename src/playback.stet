@@ -1,0 +1,139 @@
+// Plays a recording one event at a time, and says what a power failure would leave at each point.
+import ./recording { ContentId, Event, Recording, Slot, empty }
+
+// The content of each slot.
+pub type DiskImage = List<ContentId>
+
+pub type Playback {
+  events: [Event],
+  played: Size = 0,
+  flushed: Size = 0,  // How many events had been played when the last flush completed.
+  safe_disk: DiskImage,
+  // What recovery may find now. It's sorted and has no repeats, so equal sets are equal lists.
+  pub readonly expected: List<ContentId> = [],
+}
+  claim @flushed <= @played <= @events.size
+  claim @flushed == 0 or @events[@flushed - 1].action is :flush
+  claim every at in @flushed..@played { @events[at].action is not :flush }
+  claim every slot in 0..@safe_disk.size {
+    @safe_disk[slot] == last_written(@events, @flushed, slot)
+  }
+
+pub fn Playback.new(recording: Recording) -> Playback {
+  claim result.events == recording.events and result.played == 0
+  claim result.safe_disk.size == recording.blocks.size
+
+  Playback { events: recording.events, safe_disk: List.filled(recording.blocks.size, empty) }
+}
+
+// Plays the next event and returns its line, or returns none at the end of the recording.
+pub fn Playback.advance(edit self) -> Int? {
+  claim if old @played < @events.size {
+    @played == old @played + 1 and result == @events[old @played].line
+  } else {
+    result is none
+  }
+
+  event = try @events.get(@played)
+  @played += 1
+  match event.action {
+    :write(_) => {}
+    :flush => {
+      for at in @flushed..@played {
+        invariant every slot in 0..@safe_disk.size {
+          @safe_disk[slot] == last_written(@events, at, slot)
+        }
+
+        if @events[at].action is :write(write) { @safe_disk[write.slot] = write.content }
+      }
+
+      @flushed = @played
+    }
+    :may(content) => {
+      _ = @expected.push_unique(content)
+      @expected.sort()
+    }
+    :must(content) => @expected = [content]
+  }
+
+  event.line
+}
+
+// Nothing is expected of a disk before the first `must`, while it's still being formatted.
+pub fn Playback.is_graded(self) -> Bool { not @expected.is_empty() }
+
+// The lines of the writes that a power failure could lose now, oldest first.
+pub fn Playback.unflushed_lines(self) -> List<Int> {
+  @events[@flushed..@played].filter(event => event.action is :write(_)).map(event => event.line)
+}
+
+// The disk that's left if the power fails now, and the writes on these lines are lost.
+pub fn Playback.crash(self, lost: Set<Int>) -> DiskImage {
+  claim result.size == @safe_disk.size
+  claim every slot in 0..result.size { result[slot] == after_crash(@events, @played, lost, slot) }
+
+  var disk = copy @safe_disk
+  for at in @flushed..@played {
+    invariant disk.size == @safe_disk.size
+    invariant every slot in 0..disk.size { disk[slot] == after_crash(@events, at, lost, slot) }
+
+    event = @events[at]
+    if event.action is :write(write) and not lost.has(event.line) {
+      disk[write.slot] = write.content
+    }
+  }
+
+  disk
+}
+
+// What a slot holds after the first `count` events, if nothing is lost.
+spec fn last_written(events: [Event], count: Int, slot: Int) -> Int {
+  event = events.get(count - 1) else return empty
+  if event.action is :write(write) and write.slot == slot { return write.content }
+  last_written(events, count - 1, slot)
+}
+
+// What a slot holds if the power fails after the first `count` events.
+spec fn after_crash(events: [Event], count: Int, lost: Set<Int>, slot: Int) -> Int {
+  event = events.get(count - 1) else return empty
+  match event.action {
+    :flush => last_written(events, count, slot)
+    :write(write) if write.slot == slot and not lost.has(event.line) => write.content
+    else => after_crash(events, count - 1, lost, slot)
+  }
+}
+
+spec fn writes(event: Event, slot: Int, content: Int) -> Bool {
+  event.action is :write(write) and write.slot == slot and write.content == content
+}
+
+// Whatever is lost, a block that was written before a completed flush holds that write or a later
+// one.
+pub proof fn flushed_write_survives(
+  events: [Event],
+  written_at: Int,
+  flushed_at: Int,
+  count: Int,
+  lost: Set<Int>,
+  slot: Slot,
+) {
+  require 0 <= written_at < flushed_at < count <= events.size
+  require events[written_at].action is :write(write) and write.slot == slot
+  require events[flushed_at].action is :flush
+  claim any at in written_at..count {
+    writes(events[at], slot, after_crash(events, count, lost, slot))
+  }
+
+  last_write_is_no_older(events, written_at, count, slot)
+  if flushed_at < count - 1 {
+    flushed_write_survives(events, written_at, flushed_at, count - 1, lost, slot)
+  }
+}
+
+proof fn last_write_is_no_older(events: [Event], written_at: Int, count: Int, slot: Slot) {
+  require 0 <= written_at < count <= events.size
+  require events[written_at].action is :write(write) and write.slot == slot
+  claim any at in written_at..count { writes(events[at], slot, last_written(events, count, slot)) }
+
+  if written_at < count - 1 { last_write_is_no_older(events, written_at, count - 1, slot) }
+}
