@@ -1,0 +1,35 @@
+fn chosen(lines: [Int], limit: Limit) -> Text { "{choose(lines, limit)}" }
+
+test chosen {
+  [], 2           => "[[]]"
+  [7], 9          => "[[], [7]]"
+  [1, 2, 3], 8    => "[[], [1], [2], [3], [1, 2], [1, 3], [2, 3], [1, 2, 3]]"
+  [1, 2, 3], 2    => "[[], [1, 2, 3]]"
+  [1, 2, 3, 4], 5 => "[[], [3], [4], [1, 2, 3], [1, 2, 3, 4]]"
+}
+
+type WriteCount = Int where 0 <= it <= 9
+type SmallLimit = Int where 2 <= it <= 150
+
+test "agrees with ranking every subset" (count: WriteCount, limit: SmallLimit) {
+  lines = List.filled_by(count, at => at)
+  subsets = List.filled_by(1 << count, mask => lines.filter(line => ((mask >> line) & 1) == 1))
+  picked = choose(lines, limit)
+  expect picked.size == min(limit, subsets.size)
+  expect subsets.count(subset => picked.has(subset)) == picked.size
+  expect is_exhaustive(count, limit) == (picked.size == subsets.size)
+
+  // Nothing that was left out is nearer to "all" or "none" than something that was picked.
+  farthest = picked.map(lost => min(lost.size, count - lost.size)).max() else panic("one is picked")
+  expect subsets.all(lost => picked.has(lost) or min(lost.size, count - lost.size) >= farthest)
+}
+
+test "a higher limit drops nothing" (count: WriteCount, limit: SmallLimit) {
+  lines = List.filled_by(count, at => at)
+  expect Set.of(choose(lines, limit + 1)).has_all(Set.of(choose(lines, limit)))
+}
+
+test "thousands of unflushed writes stay within the limit" {
+  expect choose(List.filled_by(3000, at => at), 64).size == 64
+  expect not is_exhaustive(each(17, 63, 64, 3000), 65_536)
+}
