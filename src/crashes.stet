@@ -1,0 +1,68 @@
+// Lists the crashes of a recording in order, and recognizes those that repeat an earlier one.
+import bytes { Bytes }
+import sha256
+import ./losses
+import ./playback { DiskImage, Playback }
+import ./recording { ContentId, Recording }
+
+// The power fails just after `line`, and the writes on the `lost` lines never reach the disk.
+pub data Crash { line: Int, lost: List<Int> }
+
+// All that a check depends on, so crashes with equal states need only one check.
+pub data State { disk: DiskImage, expected: List<ContentId> }
+
+State is Bytes
+
+pub fn State.new(playback: Playback, lost: [Int]) -> State {
+  State { disk: playback.crash(Set.of(lost)), expected: playback.expected }
+}
+
+pub data Coverage {
+  crashes: Int = 0,
+  points: Int = 0,
+  limited_points: Int = 0,  // The crash points that had more possible states than the limit.
+}
+
+// Visits the crashes by their line, and at one line in the order that `losses.choose` gives.
+pub fn for_each<E>(
+  recording: Recording,
+  limit: losses.Limit,
+  visit: fn(take Crash, take State) fails E,
+) -> Coverage {
+  var playback = Playback.new(recording), coverage = Coverage {}
+  while playback.advance() is some(line) {
+    if not playback.is_graded() { continue }
+
+    unflushed = playback.unflushed_lines()
+    coverage.points += 1
+    if not losses.is_exhaustive(unflushed.size, limit) { coverage.limited_points += 1 }
+    for lost in losses.choose(unflushed, limit) {
+      coverage.crashes += 1
+      state = State.new(playback, lost)
+      visit(Crash { line, lost }, state)
+    }
+  }
+
+  coverage
+}
+
+// Remembers states by their digests, since all the disks of a long recording wouldn't fit in
+// memory.
+pub type Seen { digests: Set<[u8; 32]> = Set() }
+
+pub fn Seen.new() -> Seen { Seen {} }
+
+// Returns true if the state is new.
+pub fn Seen.add(edit self, state: State) -> Bool {
+  claim result == not (old @digests).has(digest(state))
+  claim every other: [u8; 32] {
+    @digests.has(other) == ((old @digests).has(other) or other == digest(state))
+  }
+
+  @digests.add(digest(state))
+}
+
+fn digest(state: State) -> [u8; 32] { sha256.sha256(bytes.encode(state)) }
+
+// Different states have different bytes, so only a collision in SHA-256 could merge them.
+claim every state: State { bytes.try_decode<State>(bytes.encode(state)) == state }
