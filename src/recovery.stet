@@ -1,0 +1,114 @@
+// Runs a student's recovery command on a private copy of a crashed disk, and judges what it does.
+import exec
+import io
+import tasks
+import ./crashes { State }
+import ./playback { DiskImage }
+import ./recording { Recording, empty }
+
+pub type Fault =
+  | wrong_contents(found: List<u8>, expected: List<List<u8>>)
+  | exited(Int)
+  | killed(Int)
+  | timed_out
+  | used_terminal
+  | left_a_process
+
+// `errors` is the end of the command's standard error.
+pub data Failure { fault: Fault, errors: List<u8> = [] }
+
+pub type Verdict = passed | failed(Failure)
+
+// How much output to keep beyond the longest expected contents, to show what went wrong.
+const extra_output_bytes = 256
+
+// How long the processes that a command started have to exit after it does.
+const straggler_grace = 500ms
+
+type TooMuchOutput {}
+
+// `program` is an absolute path. This fails, and gives no verdict, if the command couldn't be given
+// a fair run.
+pub fn check(program: Str, recording: Recording, state: State, timeout: Duration) -> Verdict {
+  expected = state.expected.map(id => recording.contents[id])
+  io.with_temp_folder(folder => {
+    write_image("{folder}/disk.img", recording, state.disk)
+    run(program, folder, expected, timeout)
+  })
+}
+
+// Creates a sparse file, and fails if the name is taken.
+pub fn write_image(path: Path, recording: Recording, disk: DiskImage) {
+  file = io.create_new(path, replacing: none)
+  file.resize(recording.block_size * recording.block_count)
+  for slot, content in disk {
+    if content == empty { continue }
+    file.write_at(recording.blocks[slot] * recording.block_size, recording.contents[content])
+
+    // Other checks' clocks are running, so their output mustn't wait for a large image.
+    if not tasks.yield_now() { fail file.error(:canceled) }
+  }
+
+  file.close()
+}
+
+fn run(program: Str, folder: Path, expected: [List<u8>], timeout: Duration) -> Verdict {
+  home = io.real_path(folder)
+  options = exec.Start {
+    folder,
+    group: :tree(straggler_grace),
+    // The instructor's variables may hold secrets, and would make a case harder to repeat.
+    settings: [exec.unset("*"), exec.any_env("HOME", home), exec.any_env("TMPDIR", home)],
+  }
+
+  longest =
+    expected.max_by(contents => contents.size) else panic("a graded crash expects something")
+  output_limit = longest.size + extra_output_bytes
+  var output = List<u8>()
+  ended = exec.run_streaming(
+    exec.any_program(program, ["disk.img"]),
+    options,
+    timeout,
+    stop: exec.StopOptions { grace: 0s },
+    chunk => {
+      output.extend(chunk.first_items(output_limit - output.size))
+      if output.size == output_limit { fail TooMuchOutput {} }
+    },
+  ) catch e {
+    return match e {
+      TooMuchOutput(_) => :failed(Failure { fault: :wrong_contents(output, expected) })
+      exec.RunError(error) => {
+        fault = fault_behind(error) else fail error
+        :failed(Failure { fault, errors: error.result.error })
+      }
+    }
+  }
+
+  fault = judge(ended.status, output, expected) else return :passed
+  :failed(Failure { fault, errors: ended.error })
+}
+
+// Judges a command that ended by itself.
+fn judge(status: exec.ExitStatus, output: List<u8>, expected: [List<u8>]) -> Fault? {
+  claim (result is none)
+    == (status is :exited(0) and any contents in expected { contents == output })
+
+  match status {
+    :exited(0) => if expected.has(output) { none } else { :wrong_contents(output, expected) }
+    :exited(code) => :exited(code)
+    :killed(signal) => :killed(signal)
+    else => panic("a run that returns has exited or been killed")
+  }
+}
+
+// Returns none if the run failed through no fault of the student's code.
+fn fault_behind(error: exec.RunError) -> Fault? {
+  match error.reason {
+    :timed_out => :timed_out
+    :needs_terminal => :used_terminal
+    :output_incomplete => :left_a_process
+    :exited(code) => :exited(code)
+    :killed(signal) => :killed(signal)
+    :file(_) | :not_runnable | :not_utf8 | :canceled => none
+  }
+}

@@ -1,0 +1,69 @@
+import exec { Script }
+import server/scenarios
+import ./playback { Playback }
+import ./recording { parse }
+
+const sample = """
+  disk 2 4
+  must "old"
+  may "new"
+  write 2 "ab"
+  write 0 "c"
+  """
+
+with scenarios
+
+fn final_state(recording: Recording) -> State {
+  var playback = Playback.new(recording)
+  while playback.advance() is not none {}
+  State.new(playback, [])
+}
+
+fn verdict_on(script: Script) -> Verdict {
+  io.make_folders("/tmp")
+  Exec.register("/ann/recover", script)
+  recording = parse(sample)
+  verdict = check("/ann/recover", recording, final_state(recording), 5s)
+  expect io.list_names("/tmp").is_empty()
+  verdict
+}
+
+test "an image has each block in its place, and zeros elsewhere" {
+  recording = parse(sample)
+  write_image("disk.img", recording, final_state(recording).disk)
+  expect io.read("disk.img") == "c\0\0\0ab\0\0"
+}
+
+test "any of the expected contents passes" {
+  expect verdict_on(Script { steps: [:stderr("replaying"), :stdout(each("old", "new"))] })
+    == :passed
+}
+
+test "other contents fail" {
+  found = each("", "ol", "old\n")
+  expect verdict_on(Script { steps: [:stdout(found)] })
+      is :failed(Failure { fault: :wrong_contents(output, _), .. })
+    and output == found
+}
+
+test "the right contents don't excuse an exit code" {
+  expect verdict_on(Script { code: 3, steps: [:stdout("old"), :stderr("bad inode")] })
+    == :failed(Failure { fault: :exited(3), errors: "bad inode".bytes })
+}
+
+test "a command that hangs is killed at its time limit" {
+  started = Clock.monotonic()
+  expect verdict_on(Script { steps: [:stdout("old"), :sleep(1h)], ignores_signals: true })
+    == :failed(Failure { fault: :timed_out })
+  expect 5s <= Clock.monotonic() - started < 6s
+}
+
+test "a flood of output is cut off at once" {
+  expect verdict_on(Script { steps: [:stdout("x".repeat(9000)), :sleep(1h)] })
+      is :failed(Failure { fault: :wrong_contents(output, _), .. })
+    and output.size == 259
+}
+
+test "a command that can't start gets no verdict" {
+  expect verdict_on(Script { runnable: false }) fails exec.RunError { reason: :not_runnable, .. }
+}
