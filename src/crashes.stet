@@ -8,6 +8,18 @@ import ./recording { ContentId, Recording }
 // The power fails just after `line`, and the writes on the `lost` lines never reach the disk.
 pub data Crash { line: Int, lost: List<Int> }
 
+// The order of the recording. Of the crashes at one line, the simplest comes first.
+pub fn Crash.comes_before(self, other: Crash) -> Bool {
+  claim if @line != other.line { result == (@line < other.line) }
+
+  (@line, @lost.size, @lost[..]) < (other.line, other.lost.size, other.lost[..])
+}
+
+// No two crashes tie, so the order in which their checks finish never has to decide between them.
+pub proof fn order_has_no_ties(first: Crash, second: Crash) {
+  claim first == second or first.comes_before(second) or second.comes_before(first)
+}
+
 // All that a check depends on, so crashes with equal states need only one check.
 pub data State { disk: DiskImage, expected: List<ContentId> }
 
