@@ -42,6 +42,8 @@ pub fn Tally.add(edit self, take crash: Crash, take verdict: Verdict) {
   }
 }
 
+pub fn Tally.snapshot(self) -> Tally { self }
+
 pub fn Tally.cases(self) -> Int { @passed + @failed }
 
 // The share of the cases that passed, rounded down so that one failure in a million still shows.

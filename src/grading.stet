@@ -1,0 +1,60 @@
+// Grades one recording. One task lists its distinct cases, while several workers check them.
+import queue { Queue }
+import tasks
+import ./crashes { Coverage, Crash, Seen, State }
+import ./losses
+import ./recording { Recording }
+import ./recovery { Verdict }
+import ./tally { Tally }
+
+pub type Jobs = Int where 1 <= it <= 256
+
+pub data Plan { max_states: losses.Limit, jobs: Jobs }
+pub data Grade { coverage: Coverage, tally: Tally }
+pub data Canceled {}
+
+data Case { crash: Crash, state: State }
+
+shared port Results = Tally { add, snapshot }
+
+// If a check fails to give a verdict, or the task is canceled, this fails and gives no grade.
+pub fn grade<E>(
+  recording: Recording,
+  plan: Plan,
+  check: concurrent fn(State) -> Verdict fails E,
+) -> Grade {
+  with Results = Tally.new() {
+    // The queue is short, so only a few disks are in memory at a time.
+    (coverage, _) = Queue<Case>.new(plan.jobs).with_handle(
+      cases => tasks.all(
+        () => {
+          listed = list_cases(recording, plan.max_states, case => queue.put(cases, case))
+          queue.close(cases)
+          listed
+        },
+        () => tasks.each_index(plan.jobs, _ => {
+          while queue.pop(cases) is :ok(case) { Results.add(case.crash, check(case.state)) }
+        }),
+      )
+    )
+
+    // A cancel ends the workers' loops just as the end of the queue does.
+    if tasks.is_canceled() { fail Canceled {} }
+    Grade { coverage, tally: Results.snapshot() }
+  }
+}
+
+// Submits the earliest crash with each state. `submit` returns false if the task was canceled.
+fn list_cases(
+  recording: Recording,
+  max_states: losses.Limit,
+  submit: fn(take Case) -> Bool,
+) -> Coverage {
+  var seen = Seen.new()
+  crashes.for_each(recording, max_states, (crash, state) => {
+    if seen.add(state) and not submit(Case { crash, state }) { fail Canceled {} }
+
+    // A long run of repeats never waits for the queue, and mustn't hold up the running checks.
+    if not tasks.yield_now() { fail Canceled {} }
+  })
+}
