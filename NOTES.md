@@ -10,6 +10,8 @@ SPEC.md is a brief, so these were decided without the owner.
 - **What is the score?** The share of distinct cases that pass. Merged cases count once.
 - **Is a student's code hostile?** It's taken to be buggy, and no worse. It gets a private copy and
   a time limit, but no sandbox.
+- **Whose fault is a SIGKILL?** The grader can't tell whether the student's code or something else used
+  up the machine's memory, so that student is reported as not graded.
 
 ## Rules that must always hold
 1. No crash takes away a write that a completed flush made safe.

@@ -13,6 +13,10 @@ pub data Plan { max_states: losses.Limit, jobs: Jobs }
 pub data Grade { coverage: Coverage, tally: Tally }
 pub data Canceled {}
 
+Canceled is Shown {
+  fn text(self) -> LogLine { "the grading was interrupted" }
+}
+
 data Case { crash: Crash, state: State }
 
 shared port Results = Tally { add, snapshot }

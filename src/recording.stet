@@ -34,7 +34,7 @@ pub type Recording {
   pub readonly events: List<Event>,
 }
 
-pub table Problem | message: Str {
+pub table Problem | message: LogLine {
   no_disk         | "a recording begins with `disk BLOCK_SIZE BLOCK_COUNT`"
   bad_disk        | "a disk has 1 to 2^32 blocks, of 1 to 2^30 bytes each"
   unknown_event   | "expected `write BLOCK DATA`, `flush`, `may DATA` or `must DATA`"
@@ -46,6 +46,10 @@ pub table Problem | message: Str {
 }
 
 pub data Malformed { line: Int, problem: Problem }
+
+Malformed is Shown {
+  fn text(self) -> LogLine { "line {@line} of the recording: {@problem.message}" }
+}
 
 pub fn parse(text: [u8]) -> Recording {
   var parser: Parser? = none, line = 0

@@ -25,6 +25,17 @@ const extra_output_bytes = 256
 // How long the processes that a command started have to exit after it does.
 const straggler_grace = 500ms
 
+// A bug ends a command by another signal. This one comes from outside, as when memory runs out.
+const sigkill = 9
+
+pub data KilledFromOutside {}
+
+KilledFromOutside is Shown {
+  fn text(self) -> LogLine {
+    "something else killed the recovery command, perhaps for lack of memory"
+  }
+}
+
 type TooMuchOutput {}
 
 // `program` is an absolute path. This fails, and gives no verdict, if the command couldn't be given
@@ -75,17 +86,22 @@ fn run(program: Str, folder: Path, expected: [List<u8>], timeout: Duration) -> V
       if output.size == output_limit { fail TooMuchOutput {} }
     },
   ) catch e {
-    return match e {
-      TooMuchOutput(_) => :failed(Failure { fault: :wrong_contents(output, expected) })
-      exec.RunError(error) => {
-        fault = fault_behind(error) else fail error
-        :failed(Failure { fault, errors: error.result.error })
+    match e {
+      TooMuchOutput(_) => return failed(:wrong_contents(output, expected), [])
+      exec.RunError(error) => match error.reason {
+        :timed_out => return failed(:timed_out, error.result.error)
+        :needs_terminal => return failed(:used_terminal, error.result.error)
+        :output_incomplete => return failed(:left_a_process, error.result.error)
+        // It left a process too, but how it ended says more.
+        :exited(_) | :killed(_) => error.result
+        :file(_) | :not_runnable | :not_utf8 | :canceled => fail error
       }
     }
   }
 
+  if ended.status == :killed(sigkill) { fail KilledFromOutside {} }
   fault = judge(ended.status, output, expected) else return :passed
-  :failed(Failure { fault, errors: ended.error })
+  failed(fault, ended.error)
 }
 
 // Judges a command that ended by itself.
@@ -101,14 +117,4 @@ fn judge(status: exec.ExitStatus, output: List<u8>, expected: [List<u8>]) -> Fau
   }
 }
 
-// Returns none if the run failed through no fault of the student's code.
-fn fault_behind(error: exec.RunError) -> Fault? {
-  match error.reason {
-    :timed_out => :timed_out
-    :needs_terminal => :used_terminal
-    :output_incomplete => :left_a_process
-    :exited(code) => :exited(code)
-    :killed(signal) => :killed(signal)
-    :file(_) | :not_runnable | :not_utf8 | :canceled => none
-  }
-}
+fn failed(take fault: Fault, errors: [u8]) -> Verdict { :failed(Failure { fault, errors }) }
