@@ -3,6 +3,6 @@ stet 55 sha384:26ddffcae810c9e652173bd82c143449b901fbec22662ef3d37be99e9c436ea6b
 // All that this program may access. It can't list the students' commands in advance.
 limits src/main.stet
   may read args
-  may edit $TMPDIR, /tmp
+  may edit $--save, $TMPDIR, /tmp
   may run anything
   only src/recovery may use programs, exec.any_program

@@ -1,6 +1,7 @@
 // Lists the crashes of a recording in order, and recognizes those that repeat an earlier one.
 import bytes { Bytes }
 import sha256
+import ./line_list
 import ./losses
 import ./playback { DiskImage, Playback }
 import ./recording { ContentId, Recording }
@@ -56,6 +57,30 @@ pub fn for_each<E>(
   }
 
   coverage
+}
+
+pub table NoSuchCrash | message: LogLine {
+  bad_line            | "--line has to be the line of an event, from the first `must` on"
+  bad_losses          | "--lose has to list lines of writes that are unflushed at --line, as in 4,7-9"
+}
+
+NoSuchCrash is Shown {
+  fn text(self) -> LogLine { @message }
+}
+
+// Finds one crash by the numbers in a report, whether or not it's within the limit on states.
+pub fn find(recording: Recording, line: Int, lost_lines: Str?) -> (Crash, State) {
+  var playback = Playback.new(recording)
+  while (playback.advance() else fail NoSuchCrash.bad_line) != line {}
+  if not playback.is_graded() { fail NoSuchCrash.bad_line }
+
+  var lost = List<Int>()
+  if lost_lines is some(text) {
+    lost =
+      line_list.parse(text, Set.of(playback.unflushed_lines())) else fail NoSuchCrash.bad_losses
+  }
+
+  (Crash { line, lost }, State.new(playback, lost))
 }
 
 // Remembers states by their digests, since all the disks of a long recording wouldn't fit in

@@ -18,6 +18,9 @@ fn expect_same_as_model(steps: [Step]) {
   recording = parse(model.recording_text(steps))
   var all = List<ModelCrash>(), kept = List<ModelCrash>(), seen = Seen.new()
   coverage = for_each(recording, model.no_limit, (crash, state) => {
+    lost_lines: Text? = if crash.lost.is_empty() { none } else { line_list.format(crash.lost) }
+    expect find(recording, crash.line, lost_lines) == (crash, state)
+
     all.push(in_model_terms(recording, crash, state))
     if seen.add(state) { kept.push(in_model_terms(recording, crash, state)) }
   })

@@ -1,7 +1,7 @@
 // These tests run the real main on a simulated machine, where each recovery command is a fixed
 // script. The scripts in test/ use real commands, which read their disks.
 import exec { Script }
-import server/scenarios { CommandResult, run_command, start_command, wait, write_file }
+import server/scenarios { CommandResult, read_file, run_command, start_command, wait, write_file }
 
 // This promises "new" and never flushes it.
 const careless = """
@@ -48,6 +48,7 @@ test "scores each student and shows the earliest failure, with any number of job
           earliest failure: the power fails after line 6, and no write is lost
           recovery printed "old"
           instead of       "new"
+          to repeat: crashgrade replay /class/bo --line 6 --timeout 5s
 
         """,
     }
@@ -125,5 +126,52 @@ test "an image that can't be written isn't checked" {
     outcome = simulate(replay: fault, () => run_command("grade /class -j 2"))
     expect outcome.exit_code == 1 and outcome.stdout.starts_with("{ann_passes}bo: not graded: ")
     expect is_tmp_clean()
+  })
+}
+
+test "the command in a report repeats its case, under the same time limit" {
+  with_class(() => {
+    write_file("/class/a b's/recording.txt", idle)
+    Exec.register("/class/a b's/recover", Script { steps: [:sleep(2m), :stdout("old")] })
+    graded = run_command("grade /class --timeout {each("1500us", "250ms", "1m30s")}")
+    (_, rest) = graded.stdout.cut_text("to repeat: crashgrade ")
+    expect rest is some(text)
+      and run_command(text.lines()[0]) == CommandResult {
+        exit_code: 1,
+        stdout: """
+          failed: the power fails after line 2, and no write is lost
+            recovery ran out of time
+
+          """,
+      }
+  })
+}
+
+test "a replay saves the crashed disk, but never over another file" {
+  with_class(() => {
+    expect run_command("replay /class/bo --line 5 --lose 4 --save crash.img") == CommandResult {
+      stdout: "passed: the power fails after line 5, and the write on line 4 is lost\n",
+    }
+
+    expect read_file("crash.img") == "head" + "\0".repeat(28)
+
+    expect run_command("replay /class/bo --line 5 --save /class/bo/recording.txt").exit_code == 2
+    expect read_file("/class/bo/recording.txt") == careless
+  })
+}
+
+test "a replay refuses a crash that can't happen" {
+  with_class(() => {
+    write_file("/class/bo/recording.txt", "disk 4 8\nwrite 0 01\nmust 01\nflush\nwrite 1 01\n")
+    (arguments, reason) = each(
+      ("--line 1", crashes.NoSuchCrash.bad_line),
+      ("--line 2", crashes.NoSuchCrash.bad_line),
+      ("--line 6", crashes.NoSuchCrash.bad_line),
+      ("--line 4 --lose 2", crashes.NoSuchCrash.bad_losses),
+      ("--line 4 --lose 5", crashes.NoSuchCrash.bad_losses),
+    )
+    expect run_command("replay /class/bo {arguments}")
+      == CommandResult { exit_code: 2, stderr: "crashgrade: {reason}\n" }
+    expect Exec.calls.is_empty()
   })
 }

@@ -1,14 +1,16 @@
 // The text that the instructor reads. Whatever a student's code wrote is escaped here.
 import codec
 import printf
+import shlex
 import ./crashes { Crash }
 import ./grading { Grade }
-import ./recovery { Failure }
+import ./line_list
+import ./recovery { Failure, Verdict }
 
 const excerpt_bytes = 80
 const context_bytes = 40
 
-pub fn graded(student: Str, grade: Grade) -> Text {
+pub fn graded(student: Str, grade: Grade, folder: Str, timeout: Duration) -> Text {
   Grade { coverage, tally } = grade
   score = tally.score()
   var text = "{printf.replace_control_chars(student)}: {score / 10}.{score % 10}%"
@@ -22,6 +24,7 @@ pub fn graded(student: Str, grade: Grade) -> Text {
   if tally.earliest is some(earliest) {
     text += "  earliest failure: {describe_crash(earliest.crash)}\n"
     text += describe_failure(earliest.failure)
+    text += "  to repeat: {replay_command(folder, earliest.crash, timeout)}\n"
   }
 
   text
@@ -31,11 +34,24 @@ pub fn not_graded(student: Str, reason: Str) -> Text {
   printf.replace_control_chars("{student}: not graded: {reason}") + "\n"
 }
 
+pub fn replayed(crash: Crash, verdict: Verdict) -> Text {
+  match verdict {
+    :passed => "passed: {describe_crash(crash)}\n"
+    :failed(failure) => "failed: {describe_crash(crash)}\n{describe_failure(failure)}"
+  }
+}
+
+fn replay_command(folder: Str, crash: Crash, timeout: Duration) -> Text {
+  var command = "crashgrade replay {shlex.quote(folder)} --line {crash.line}"
+  if not crash.lost.is_empty() { command += " --lose {line_list.format(crash.lost)}" }
+  printf.replace_control_chars("{command} --timeout {timeout}")
+}
+
 fn describe_crash(crash: Crash) -> Text {
   lost: Text = match crash.lost {
     [] => "no write is lost"
     [line] => "the write on line {line} is lost"
-    else => "the writes on lines {crash.lost.map(line => "{line}").join(",")} are lost"
+    else => "the writes on lines {line_list.format(crash.lost)} are lost"
   }
 
   "the power fails after line {crash.line}, and {lost}"

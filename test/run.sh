@@ -31,22 +31,27 @@ crashes: 0.0% (0 of 2 cases passed, merged from 3 crashes)
   earliest failure: the power fails after line 2, and no write is lost
   recovery was killed by signal 11
   stderr: bad inode
+  to repeat: crashgrade replay class/crashes --line 2 --timeout 5s
 floods: 0.0% (0 of 2 cases passed, merged from 3 crashes)
   earliest failure: the power fails after line 2, and no write is lost
   recovery printed "$(printf '0123456789012345678\\n%.0s' 1 2 3 4)"...
   instead of       "ok"
+  to repeat: crashgrade replay class/floods --line 2 --timeout 5s
 hangs: 0.0% (0 of 2 cases passed, merged from 3 crashes)
   earliest failure: the power fails after line 2, and no write is lost
   recovery ran out of time
+  to repeat: crashgrade replay class/hangs --line 2 --timeout 5s
 killed: not graded: something else killed the recovery command, perhaps for lack of memory
 lingers: 0.0% (0 of 2 cases passed, merged from 3 crashes)
   earliest failure: the power fails after line 2, and no write is lost
   recovery left a process running
+  to repeat: crashgrade replay class/lingers --line 2 --timeout 5s
 missing: not graded: "$(pwd -P)/class/missing/recover": no such file or folder
 pries: 100.0% (2 of 2 cases passed, merged from 3 crashes)
 quits: 0.0% (0 of 2 cases passed, merged from 3 crashes)
   earliest failure: the power fails after line 2, and no write is lost
   recovery exited with code 3
+  to repeat: crashgrade replay class/quits --line 2 --timeout 5s
 scribbles: 100.0% (2 of 2 cases passed, merged from 3 crashes)
 END
 
