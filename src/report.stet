@@ -14,10 +14,10 @@ pub fn graded(student: Str, grade: Grade, folder: Str, timeout: Duration) -> Tex
   Grade { coverage, tally } = grade
   score = tally.score()
   var text = "{printf.replace_control_chars(student)}: {score / 10}.{score % 10}%"
-  text += " ({tally.passed} of {tally.cases().with_noun("case", "cases")} passed,"
+  text += " ({tally.passed.with_commas()} of {tally.cases().with_noun("case", "cases")} passed,"
   text += " merged from {coverage.crashes.with_noun("crash", "crashes")})\n"
   if coverage.limited_points > 0 {
-    text += "  --max-states left states out at {coverage.limited_points}"
+    text += "  --max-states left states out at {coverage.limited_points.with_commas()}"
     text += " of {coverage.points.with_noun("crash point", "crash points")}\n"
   }
 
