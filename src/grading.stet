@@ -9,7 +9,12 @@ import ./tally { Tally }
 
 pub type Jobs = Int where 1 <= it <= 256
 
-pub data Plan { max_states: losses.Limit, jobs: Jobs }
+pub data Plan {
+  max_states: losses.Limit,
+  jobs: Jobs,
+  budget: Duration = forever,  // After this long, further cases are counted but not checked.
+}
+
 pub data Grade { coverage: Coverage, tally: Tally }
 pub data Canceled {}
 
@@ -19,7 +24,7 @@ Canceled is Shown {
 
 data Case { crash: Crash, state: State }
 
-shared port Results = Tally { add, snapshot }
+shared port Results = Tally { add, add_unchecked, snapshot }
 
 // If a check fails to give a verdict, or the task is canceled, this fails and gives no grade.
 pub fn grade<E>(
@@ -32,7 +37,7 @@ pub fn grade<E>(
     (coverage, _) = Queue<Case>.new(plan.jobs).with_handle(
       cases => tasks.all(
         () => {
-          listed = list_cases(recording, plan.max_states, case => queue.put(cases, case))
+          listed = list_cases(recording, plan, case => queue.put(cases, case))
           queue.close(cases)
           listed
         },
@@ -49,16 +54,19 @@ pub fn grade<E>(
 }
 
 // Submits the earliest crash with each state. `submit` returns false if the task was canceled.
-fn list_cases(
-  recording: Recording,
-  max_states: losses.Limit,
-  submit: fn(take Case) -> Bool,
-) -> Coverage {
+fn list_cases(recording: Recording, plan: Plan, submit: fn(take Case) -> Bool) -> Coverage {
+  started = Clock.monotonic()
   var seen = Seen.new()
-  crashes.for_each(recording, max_states, (crash, state) => {
-    if seen.add(state) and not submit(Case { crash, state }) { fail Canceled {} }
-
+  crashes.for_each(recording, plan.max_states, (crash, state) => {
     // A long run of repeats never waits for the queue, and mustn't hold up the running checks.
     if not tasks.yield_now() { fail Canceled {} }
+    if not seen.add(state) { return }
+
+    // The budget never cancels a submitted case, so no unchecked case comes before a checked one.
+    if Clock.monotonic() - started >= plan.budget {
+      Results.add_unchecked()
+    } else if not submit(Case { crash, state }) {
+      fail Canceled {}
+    }
   })
 }

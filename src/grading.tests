@@ -87,3 +87,18 @@ test "a canceled run gives no grade" {
     grade(recording, Plan { max_states: 8, jobs: 2 }, state => recover(recording, state, 1s))
   }) fails Canceled {}
 }
+
+test "a failure that's found within the budget is still the earliest" (steps: Steps, seed: u16) {
+  recording = parse(model.recording_text(steps))
+  graded = grade(recording, Plan { max_states: model.no_limit, jobs: 2, budget: 30s }, state => {
+    var rng = random.stream(seed, Checks.checked().size)
+    recover(recording, state, 1s * rng.below(100))
+  })
+
+  expected = model.distinct_crashes(steps)
+  checked = Checks.checked().size
+  expect graded.tally.unchecked == expected.size - checked
+  earliest = expected[..checked].first_where(crash => crash.disk.contains("b"))
+  expect graded.tally.earliest?.crash
+    == earliest.map(crash => Crash { line: crash.line, lost: crash.lost })
+}

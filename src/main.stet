@@ -22,6 +22,7 @@ data GradeOptions {
   jobs: Jobs?,                         // checks to run at once (default: one for each core)
   max_states: losses.Limit = 64,       // the most crash states to try at one line
   timeout: Timeout = default_timeout,  // the time limit for one run of a recovery command
+  budget: Timeout?,                    // stop queuing a student's cases after this long
 }
 
 data ReplayOptions {
@@ -51,6 +52,7 @@ fn grade_class(class: Path, options: GradeOptions) -> u8 {
     folder: Path = "{class}/{name}"
     text = {
       grade = grade_student(folder, options)
+      if grade.tally.unchecked > 0 { exit_code = 1 }
       report.graded(name, grade, exec.path_argument(folder), options.timeout)
     } catch e {
       if tasks.is_canceled() { fail grading.Canceled {} }
@@ -66,7 +68,12 @@ fn grade_class(class: Path, options: GradeOptions) -> u8 {
 
 fn grade_student(folder: Path, options: GradeOptions) -> Grade {
   student.Student { recording, program } = student.load(folder)
-  plan = Plan { max_states: options.max_states, jobs: options.jobs else cores.count() }
+  plan = Plan {
+    max_states: options.max_states,
+    jobs: options.jobs else cores.count(),
+    budget: options.budget else forever,
+  }
+
   grading.grade(
     recording,
     plan,

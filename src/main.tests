@@ -175,3 +175,16 @@ test "a replay refuses a crash that can't happen" {
     expect Exec.calls.is_empty()
   })
 }
+
+test "cases beyond a student's budget earn nothing, and the report says so" {
+  with_class(() => {
+    expect run_command("grade /class -j 1 --budget 500ms") == CommandResult {
+      exit_code: 1,
+      stdout: ann_passes + """
+        bo: 33.3% (3 of 9 cases passed, merged from 12 crashes)
+          --budget ran out with 6 cases unchecked, so the score may be too low
+
+        """,
+    }
+  })
+}

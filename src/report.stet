@@ -21,6 +21,11 @@ pub fn graded(student: Str, grade: Grade, folder: Str, timeout: Duration) -> Tex
     text += " of {coverage.points.with_noun("crash point", "crash points")}\n"
   }
 
+  if tally.unchecked > 0 {
+    text += "  --budget ran out with {tally.unchecked.with_noun("case", "cases")} unchecked,"
+    text += " so the score may be too low\n"
+  }
+
   if tally.earliest is some(earliest) {
     text += "  earliest failure: {describe_crash(earliest.crash)}\n"
     text += describe_failure(earliest.failure)

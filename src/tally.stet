@@ -10,6 +10,7 @@ const full_marks = 1000
 pub type Tally {
   pub readonly passed: Size = 0,
   pub readonly failed: Size = 0,
+  pub readonly unchecked: Size = 0,
   pub readonly earliest: FailedCase? = none,
   failures: ProofOnly<List<FailedCase>> = proof_only([]),
 }
@@ -42,15 +43,17 @@ pub fn Tally.add(edit self, take crash: Crash, take verdict: Verdict) {
   }
 }
 
+pub fn Tally.add_unchecked(edit self) { @unchecked += 1 }
+
 pub fn Tally.snapshot(self) -> Tally { self }
 
-pub fn Tally.cases(self) -> Int { @passed + @failed }
+pub fn Tally.cases(self) -> Int { @passed + @failed + @unchecked }
 
 // The share of the cases that passed, rounded down so that one failure in a million still shows.
 pub fn Tally.score(self) -> Int {
   require @cases() > 0
   claim result * @cases() <= full_marks * @passed < (result + 1) * @cases()
-  claim (result == full_marks) == (@failed == 0)
+  claim (result == full_marks) == (@failed == 0 and @unchecked == 0)
 
   full_marks * @passed / @cases()
 }
