@@ -47,7 +47,8 @@ pub fn replayed(crash: Crash, verdict: Verdict) -> Text {
 }
 
 fn replay_command(folder: Str, crash: Crash, timeout: Duration) -> Text {
-  var command = "crashgrade replay {shlex.quote(folder)} --line {crash.line}"
+  // The class may have been named with a slash at its end.
+  var command = "crashgrade replay {shlex.quote(folder.replace("//", "/"))} --line {crash.line}"
   if not crash.lost.is_empty() { command += " --lose {line_list.format(crash.lost)}" }
   printf.replace_control_chars("{command} --timeout {timeout}")
 }

@@ -56,7 +56,7 @@ scribbles: 100.0% (2 of 2 cases passed, merged from 3 crashes)
 END
 
 code=0
-SECRET=answers "$PROGRAM" grade class -j 2 > out || code=$?
+SECRET=answers "$PROGRAM" grade class/ -j 2 > out || code=$?
 diff expected out
 [ "$code" = 1 ]
 
