@@ -52,8 +52,9 @@ pub fn Tally.cases(self) -> Int { @passed + @failed + @unchecked }
 // The share of the cases that passed, rounded down so that one failure in a million still shows.
 pub fn Tally.score(self) -> Int {
   require @cases() > 0
-  claim result * @cases() <= full_marks * @passed < (result + 1) * @cases()
-  claim (result == full_marks) == (@failed == 0 and @unchecked == 0)
+  spec total = @passed + @failed + @unchecked
+  claim result * total <= 1000 * @passed < (result + 1) * total
+  claim (result == 1000) == (@failed == 0 and @unchecked == 0)
 
   full_marks * @passed / @cases()
 }
