@@ -20,4 +20,16 @@ SPEC.md is a brief, so these were decided without the owner.
 3. The case in my report is my earliest failing one in the recording, whichever check finished first.
 4. The steps in my report repeat that very case.
 5. I get full marks only if every case passed, and the grader's own trouble never fails a case.
-6. Each check has a disk to itself, ends within its time limit, and leaves nothing behind.
+6. Each check has a disk to itself, is stopped at its time limit, and leaves nothing behind.
+
+## Other rules that a user would notice
+- A student whose `recover` is missing or can't be started, or whose image can't be written, is not
+  graded, rather than given 0. The other students still are.
+- Plain files and hidden folders in the class are ignored. A student's folder can't be a link that
+  leaves the class, and recording.txt can't be a link at all.
+- Cases are merged within one student, never across students.
+- After a command exits, the processes that it started have half a second to follow.
+- A command is stopped once it has printed 256 bytes more than the longest expected contents.
+- A report shows up to the last 1,000 bytes of the failing command's standard error.
+- After Ctrl-C, SIGTERM or SIGHUP, the grades already printed stand, and no partial one is printed.
+- `replay` takes any possible crash, even one that `--max-states` left out.
