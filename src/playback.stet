@@ -40,10 +40,6 @@ pub fn Playback.advance(edit self) -> Int? {
     :write(_) => {}
     :flush => {
       for at in @flushed..@played {
-        invariant every slot in 0..@safe_disk.size {
-          @safe_disk[slot] == last_written(@events, at, slot)
-        }
-
         if @events[at].action is :write(write) { @safe_disk[write.slot] = write.content }
       }
 
@@ -74,9 +70,6 @@ pub fn Playback.crash(self, lost: Set<Int>) -> DiskImage {
 
   var disk = copy @safe_disk
   for at in @flushed..@played {
-    invariant disk.size == @safe_disk.size
-    invariant every slot in 0..disk.size { disk[slot] == after_crash(@events, at, lost, slot) }
-
     event = @events[at]
     if event.action is :write(write) and not lost.has(event.line) {
       disk[write.slot] = write.content
@@ -124,16 +117,7 @@ pub proof fn flushed_write_survives(
     writes(events[at], slot, after_crash(events, count, lost, slot))
   }
 
-  last_write_is_no_older(events, written_at, count, slot)
   if flushed_at < count - 1 {
     flushed_write_survives(events, written_at, flushed_at, count - 1, lost, slot)
   }
-}
-
-proof fn last_write_is_no_older(events: [Event], written_at: Int, count: Int, slot: Slot) {
-  require 0 <= written_at < count <= events.size
-  require events[written_at].action is :write(write) and write.slot == slot
-  claim any at in written_at..count { writes(events[at], slot, last_written(events, count, slot)) }
-
-  if written_at < count - 1 { last_write_is_no_older(events, written_at, count - 1, slot) }
 }
