@@ -1,6 +1,7 @@
 // These tests run the real main on a simulated machine, where each recovery command is a fixed
 // script. The scripts in test/ use real commands, which read their disks.
 import exec { Script }
+import unix { SignalKind }
 import server/scenarios { CommandResult, read_file, run_command, start_command, wait, write_file }
 
 // This promises "new" and never flushes it.
@@ -97,10 +98,12 @@ test "a class that's missing or empty is an error" {
 
 test "a signal keeps the finished grades, gives no partial one and cleans up" {
   with_class(() => {
+    (signal, exit_code) = each((SignalKind.hup, 129), (SignalKind.int, 130), (SignalKind.term, 143))
     process = start_command("grade /class -j 2")
     wait(2500ms)
-    process.signal(:term)
-    expect process.wait_for_exit(1s) == 143
+    expect not is_tmp_clean()
+    process.signal(signal)
+    expect process.wait_for_exit(1s) == exit_code
     expect process.stdout() == ann_passes and is_tmp_clean()
   })
 }
