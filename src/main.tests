@@ -60,6 +60,22 @@ test "scores each student and shows the earliest failure, with any number of job
   })
 }
 
+test "runs a check for each core at once, unless --jobs says otherwise" {
+  with_class(() => {
+    // Each round takes a second. ann's one case has a round to itself, before bo's nine.
+    (command, rounds) = each(
+      ("STET_CORES=1 grade /class", 1 + 9),
+      ("STET_CORES=2 grade /class", 1 + 5),
+      ("STET_CORES=16 grade /class", 1 + 1),
+      ("STET_CORES=16 grade /class --jobs 3", 1 + 3),
+      ("STET_CORES=1 grade /class --jobs 3", 1 + 3),
+    )
+    started = Clock.monotonic()
+    expect run_command(command).exit_code == 0
+    expect (Clock.monotonic() - started).seconds() == rounds
+  })
+}
+
 test "says when the bound left states out" {
   with_class(() => {
     expect run_command("grade /class --max-states 2").stdout
