@@ -58,6 +58,12 @@ test "a command that hangs is killed at its time limit" {
   expect 5s <= Clock.monotonic() - started < 6s
 }
 
+// A fake command starts no processes, so test/run.sh tries what this setting does.
+test "a command's processes get half a second to follow it" {
+  expect verdict_on(Script { steps: [:stdout("old")] }) == :passed
+  expect Exec.start_settings[0].group == :tree(500ms)
+}
+
 test "a flood of output is cut off at once" {
   expect verdict_on(Script { steps: [:stdout("x".repeat(9000)), :sleep(1h)] })
       is :failed(Failure { fault: :wrong_contents(output, _), .. })

@@ -15,6 +15,8 @@ add_student() {
 }
 
 add_student crashes 'echo "bad inode" >&2; kill -SEGV $$'
+add_student dawdles 'sleep 2 > /dev/null 2>&1 & printf ok'
+add_student delegates '(sleep 0.15; printf ok) &'
 add_student floods 'exec yes 0123456789012345678'
 add_student hangs "sleep 60 & echo \$! \$\$ >> '$PWD/pids'; trap '' TERM; wait"
 add_student killed 'kill -KILL $$'
@@ -32,6 +34,11 @@ crashes: 0.0% (0 of 2 cases passed, merged from 3 crashes)
   recovery was killed by signal 11
   stderr: bad inode
   to repeat: crashgrade replay class/crashes --line 2 --timeout 5s
+dawdles: 0.0% (0 of 2 cases passed, merged from 3 crashes)
+  earliest failure: the power fails after line 2, and no write is lost
+  recovery left a process running
+  to repeat: crashgrade replay class/dawdles --line 2 --timeout 5s
+delegates: 100.0% (2 of 2 cases passed, merged from 3 crashes)
 floods: 0.0% (0 of 2 cases passed, merged from 3 crashes)
   earliest failure: the power fails after line 2, and no write is lost
   recovery printed "$(printf '0123456789012345678\\n%.0s' 1 2 3 4)"...
