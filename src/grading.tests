@@ -2,6 +2,7 @@ import random
 import ./model { Step, Steps }
 import ./recording { parse }
 import ./recovery { Failure }
+import ./turns
 
 shared port Checks = CheckLog { begin, end, checked, peak }
 
@@ -101,4 +102,11 @@ test "a failure that's found within the budget is still the earliest" (steps: St
   earliest = expected[..checked].first_where(crash => crash.disk.contains("b"))
   expect graded.tally.earliest?.crash
     == earliest.map(crash => Crash { line: crash.line, lost: crash.lost })
+}
+
+test "other tasks run during a long run of repeats" {
+  recording = parse(model.recording_text(List.filled(2000, Step.flush)))
+  expect turns.given_during(() => {
+    _ = list_cases(recording, Plan { max_states: 8, jobs: 1 }, _ => true)
+  }) >= 2000
 }

@@ -2,6 +2,7 @@ import exec { Script }
 import server/scenarios
 import ./playback { Playback }
 import ./recording { parse }
+import ./turns
 
 const sample = """
   disk 2 4
@@ -32,6 +33,13 @@ test "an image has each block in its place, and zeros elsewhere" {
   recording = parse(sample)
   write_image("disk.img", recording, final_state(recording).disk)
   expect io.read("disk.img") == "c\0\0\0ab\0\0"
+}
+
+test "other tasks run while a large image is written" {
+  writes = List.filled_by(2000, block => "write {block} 01\n").join("")
+  recording = parse("disk 1 2000\nmust 00\n{writes}")
+  disk = final_state(recording).disk
+  expect turns.given_during(() => write_image("disk.img", recording, disk)) >= 2000
 }
 
 test "any of the expected contents passes" {
