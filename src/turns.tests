@@ -12,11 +12,18 @@ fn Counter.total(self) -> Int { @count }
 pub fn given_during<E>(work: fn() fails E) -> Int {
   with Turns = Counter {} {
     tasks.cancel_when(
-      () => work(),
+      () => {
+        earlier = Turns.total()
+        work()
+        Turns.total() - earlier
+      },
       () => {
         while tasks.sleep(0s) is :woke { Turns.add() }
       },
     )
-    Turns.total()
   }
+}
+
+test "work that never pauses gives no turns" {
+  expect given_during(() => {}) == 0
 }
