@@ -49,8 +49,9 @@ pub fn for_each<E>(
     unflushed = playback.unflushed_lines()
     coverage.points += 1
     if not losses.is_exhaustive(unflushed.size, limit) { coverage.limited_points += 1 }
-    for lost in losses.choose(unflushed, limit) {
+    for loss in take losses.choose(unflushed, limit) {
       coverage.crashes += 1
+      lost = loss.among(unflushed)
       state = State.new(playback, lost)
       visit(Crash { line, lost }, state)
     }

@@ -5,29 +5,41 @@
 // At least 2, so that losing nothing and losing everything are always tried.
 pub type Limit = Int where 2 <= it <= 65_536
 
-// Returns up to `limit` different subsets of `lines`, in the order of reporting: the fewest losses
+// A loss names just the few writes whose fate differs from the rest. To spell out every loss of
+// thousands of writes at once would take seconds, while the running checks' time ran out.
+pub type Loss = only(List<Int>) | all_but(List<Int>)
+
+// Which of the unflushed `lines` are lost.
+pub fn Loss.among(take self, lines: [Int]) -> List<Int> {
+  match take self {
+    :only(few) => few
+    :all_but(few) => lines.filter(line => not few.has(line))
+  }
+}
+
+// Returns up to `limit` different losses of `lines`, in the order of reporting: the fewest lost
 // first, and then the earliest lines.
-pub fn choose(lines: [Int], limit: Limit) -> List<List<Int>> {
+pub fn choose(lines: [Int], limit: Limit) -> List<Loss> {
   claim 1 <= result.size <= limit
 
-  var chosen = List<List<Int>>()
+  var lost = List<List<Int>>(), kept = List<List<Int>>()
 
   // The writes whose fate differs from the rest, counted back from the newest.
   var ages = List<Int>()
-  while chosen.size < limit and ages.size * 2 <= lines.size {
+  while lost.size + kept.size < limit and ages.size * 2 <= lines.size {
     few = ages.reversed().map(age => lines[lines.size - 1 - age])
-    chosen.push(few)
+    lost.push(few)
 
     // When they're exactly half, the other half gets a turn of its own.
-    if few.size * 2 < lines.size and chosen.size < limit {
-      chosen.push(lines.filter(line => not few.has(line)))
-    }
-
+    if few.size * 2 < lines.size and lost.size + kept.size < limit { kept.push(few) }
     next_combination(edit ages, lines.size)
   }
 
-  chosen.sort_by(lost => (lost.size, lost[..]))
-  chosen
+  lost.sort_by(few => (few.size, few[..]))
+  kept.sort_by(few => (few.size, few[..]))
+
+  // To keep more writes, or newer ones, is to lose fewer, or older ones.
+  lost.map(few => Loss.only(few)) + kept.reversed().map(few => Loss.all_but(few))
 }
 
 // Whether `choose` returns every subset of this many writes.

@@ -1,4 +1,10 @@
-fn chosen(lines: [Int], limit: Limit) -> Text { "{choose(lines, limit)}" }
+import sim
+
+fn spelled_out(lines: [Int], limit: Limit) -> List<List<Int>> {
+  choose(lines, limit).map(loss => loss.among(lines))
+}
+
+fn chosen(lines: [Int], limit: Limit) -> Text { "{spelled_out(lines, limit)}" }
 
 test chosen {
   [], 2           => "[[]]"
@@ -14,7 +20,7 @@ type SmallLimit = Int where 2 <= it <= 150
 test "agrees with ranking every subset" (count: WriteCount, limit: SmallLimit) {
   lines = List.filled_by(count, at => at)
   subsets = List.filled_by(1 << count, mask => lines.filter(line => ((mask >> line) & 1) == 1))
-  picked = choose(lines, limit)
+  picked = spelled_out(lines, limit)
   expect picked.size == min(limit, subsets.size)
   expect subsets.count(subset => picked.has(subset)) == picked.size
   expect is_exhaustive(count, limit) == (picked.size == subsets.size)
@@ -26,10 +32,20 @@ test "agrees with ranking every subset" (count: WriteCount, limit: SmallLimit) {
 
 test "a higher limit drops nothing" (count: WriteCount, limit: SmallLimit) {
   lines = List.filled_by(count, at => at)
-  expect Set.of(choose(lines, limit + 1)).has_all(Set.of(choose(lines, limit)))
+  expect Set.of(spelled_out(lines, limit + 1)).has_all(Set.of(spelled_out(lines, limit)))
 }
 
 test "thousands of unflushed writes stay within the limit" {
   expect choose(List.filled_by(3000, at => at), 64).size == 64
   expect not is_exhaustive(each(17, 63, 64, 3000), 65_536)
+}
+
+fn bytes_to_choose(write_count: Size) -> Int {
+  lines = List.filled_by(write_count, at => at)
+  sim.bytes_allocated(() => { _ = choose(lines, 200) })
+}
+
+// No other task runs during a choice, so a slow one would use up the running checks' time.
+test "a choice builds no more for thousands of writes than for a hundred" {
+  expect 0 < bytes_to_choose(5000) <= bytes_to_choose(100)
 }
