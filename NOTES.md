@@ -25,6 +25,8 @@ SPEC.md is a brief, so these were decided without the owner.
 ## Other rules that a user would notice
 - A student whose `recover` is missing or can't be started, or whose image can't be written, is not
   graded, rather than given 0. The other students still are.
+- If a check runs out of time, and the grader was stopped for a second or more during it, as by
+  Ctrl-Z or a stuck disk, that student is not graded.
 - Plain files and hidden folders in the class are ignored. A student's folder can't be a link that
   leaves the class, and recording.txt can't be a link at all.
 - Cases are merged within one student, never across students.

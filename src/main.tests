@@ -2,7 +2,9 @@
 // script. The scripts in test/ use real commands, which read their disks.
 import exec { Script }
 import unix { SignalKind }
-import server/scenarios { CommandResult, read_file, run_command, start_command, wait, write_file }
+import server/scenarios {
+  CommandResult, main_host, read_file, run_command, start_command, wait, write_file,
+}
 
 // This promises "new" and never flushes it.
 const careless = """
@@ -136,6 +138,39 @@ test "faults in the grader's machine never fail a student's case" {
         or "{line}\n" == ann_passes
         or line == "bo: 100.0% (4 of 4 cases passed, merged from 8 crashes)"
     }
+  })
+}
+
+test "a check that runs out of time while the grader is paused fails no case" {
+  with_class(() => {
+    process = start_command("grade /class -j 2")
+    wait(1500ms)
+    main_host().pause(each(5s, 1h))
+    expect process.wait_for_exit(2h) == 1
+    expect process.stdout()
+      == "{ann_passes}bo: not graded: "
+        + "a check ran out of time while the grader was paused or held up\n"
+    expect is_tmp_clean()
+  })
+}
+
+test "a pause changes no grade if no check runs out of time" {
+  with_class(() => {
+    unpaused = run_command("grade /class -j 9")
+    process = start_command("grade /class -j 9")
+    wait(1500ms)
+    main_host().pause(3s)
+    expect process.wait_for_exit(1m) == 0 and process.stdout() == unpaused.stdout
+  })
+}
+
+test "a moment's delay in the grader doesn't excuse a command that hangs" {
+  with_class(() => {
+    Exec.register("/class/ann/recover", Script { steps: [:sleep(1h)] })
+    process = start_command("grade /class")
+    wait(4500ms)
+    main_host().pause(800ms)
+    expect process.wait_for_exit(1m) == 0 and process.stdout().starts_with("ann: 0.0% ")
   })
 }
 

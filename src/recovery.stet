@@ -3,6 +3,7 @@ import exec
 import io
 import tasks
 import ./crashes { State }
+import ./pauses
 import ./playback { DiskImage }
 import ./recording { Recording, empty }
 
@@ -28,12 +29,13 @@ const straggler_grace = 500ms
 // A bug ends a command by another signal. This one comes from outside, as when memory runs out.
 const sigkill = 9
 
-pub data KilledFromOutside {}
+pub table UnfairRun   | message: LogLine {
+  killed_from_outside | "something else killed the recovery command, perhaps for lack of memory"
+  grader_paused       | "a check ran out of time while the grader was paused or held up"
+}
 
-KilledFromOutside is Shown {
-  fn text(self) -> LogLine {
-    "something else killed the recovery command, perhaps for lack of memory"
-  }
+UnfairRun is Shown {
+  fn text(self) -> LogLine { @message }
 }
 
 type TooMuchOutput {}
@@ -44,7 +46,14 @@ pub fn check(program: Str, recording: Recording, state: State, timeout: Duration
   expected = state.expected.map(id => recording.contents[id])
   io.with_temp_folder(folder => {
     write_image("{folder}/disk.img", recording, state.disk)
-    run(program, folder, expected, timeout)
+    (verdict, was_paused) = pauses.watch(() => run(program, folder, expected, timeout))
+
+    // The command may have finished in time, or been waiting for its output to be read.
+    if was_paused and verdict is :failed(Failure { fault: :timed_out, .. }) {
+      fail UnfairRun.grader_paused
+    }
+
+    verdict
   })
 }
 
@@ -99,7 +108,7 @@ fn run(program: Str, folder: Path, expected: [List<u8>], timeout: Duration) -> V
     }
   }
 
-  if ended.status == :killed(sigkill) { fail KilledFromOutside {} }
+  if ended.status == :killed(sigkill) { fail UnfairRun.killed_from_outside }
   fault = judge(ended.status, output, expected) else return :passed
   failed(fault, ended.error)
 }
