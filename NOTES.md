@@ -35,3 +35,5 @@ SPEC.md is a brief, so these were decided without the owner.
 - A report shows up to the last 1,000 bytes of the failing command's standard error.
 - After Ctrl-C, SIGTERM or SIGHUP, the grades already printed stand, and no partial one is printed.
 - `replay` takes any possible crash, even one that `--max-states` left out.
+- If a folder's name has a control character or isn't UTF-8, the command that repeats its case
+  spells it as `$'…'`, which needs a shell such as bash or zsh.

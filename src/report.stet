@@ -2,6 +2,7 @@
 import codec
 import printf
 import shlex
+import system
 import ./crashes { Crash }
 import ./grading { Grade }
 import ./line_list
@@ -48,9 +49,15 @@ pub fn replayed(crash: Crash, verdict: Verdict) -> Text {
 
 fn replay_command(folder: Str, crash: Crash, timeout: Duration) -> Text {
   // The class may have been named with a slash at its end.
-  var command = "crashgrade replay {shlex.quote(folder.replace("//", "/"))} --line {crash.line}"
+  var command = "crashgrade replay {shell_word(folder.replace("//", "/"))} --line {crash.line}"
   if not crash.lost.is_empty() { command += " --lose {line_list.format(crash.lost)}" }
-  printf.replace_control_chars("{command} --timeout {timeout}")
+  "{command} --timeout {timeout}"
+}
+
+// What can't be printed, such as a name in Latin-1, is escaped so that it still names the folder.
+fn shell_word(path: Str) -> Text {
+  if not path.chars.any(char => char.is_unsafe_to_print()) { return shlex.quote(path) }
+  "$'{codec.escape_bytes(system.raw_name_bytes(path))}'"
 }
 
 fn describe_crash(crash: Crash) -> Text {

@@ -13,3 +13,9 @@ test "a student's output can't forge a line of the report or control the termina
   text = describe_failure(Failure { fault: :wrong_contents(forged, [[]]), errors: forged })
   expect text.lines().all(line => line.starts_with("  ") and line.bytes.all(byte => byte >= ' '))
 }
+
+test "a folder's name can't forge a line of the report or control the terminal" {
+  expect replay_command("class/a'\n\u{1b}[2J", Crash { line: 9, lost: [4, 6, 7] }, 5s)
+    == `crashgrade replay $'class/a\'\n\x1b[2J' --line 9 --lose 4,6-7 --timeout 5s`
+  expect not_graded("a\nb", "c\u{1b}") == "a\u{fffd}b: not graded: c\u{fffd}\n"
+}
