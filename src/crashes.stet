@@ -12,6 +12,7 @@ pub data Crash { line: Int, lost: List<Int> }
 // The order of the recording. Of the crashes at one line, the simplest comes first.
 pub fn Crash.comes_before(self, other: Crash) -> Bool {
   claim if @line != other.line { result == (@line < other.line) }
+  claim if @line == other.line { result == losses.is_simpler(@lost, other.lost) }
 
   (@line, @lost.size, @lost[..]) < (other.line, other.lost.size, other.lost[..])
 }

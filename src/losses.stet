@@ -17,6 +17,15 @@ pub fn Loss.among(take self, lines: [Int]) -> List<Int> {
   }
 }
 
+// The order of reporting. The first loses fewer writes, or as many, and an older one where they
+// first differ.
+pub spec fn is_simpler(first: [Int], second: [Int]) -> Bool {
+  first.size < second.size
+    or (first.size == second.size and any at in 0..first.size {
+      first[at] < second[at] and every earlier in 0..at { first[earlier] == second[earlier] }
+    })
+}
+
 // Returns up to `limit` different losses of `lines`, in the order of reporting: the fewest lost
 // first, and then the earliest lines.
 pub fn choose(lines: [Int], limit: Limit) -> List<Loss> {
