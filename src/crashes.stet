@@ -28,6 +28,8 @@ pub data State { disk: DiskImage, expected: List<ContentId> }
 State is Bytes
 
 pub fn State.new(playback: Playback, lost: [Int]) -> State {
+  claim result.disk == playback.crash(Set.of(lost)) and result.expected == playback.expected
+
   State { disk: playback.crash(Set.of(lost)), expected: playback.expected }
 }
 

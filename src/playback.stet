@@ -18,6 +18,11 @@ pub type Playback {
   claim every slot in 0..@safe_disk.size {
     @safe_disk[slot] == last_written(@events, @flushed, slot)
   }
+  claim every content: ContentId {
+    @expected.has(content) == is_expected(@events, @played, content)
+  }
+  claim @expected.strictly_sorted((first, second) => first < second)
+  claim @expected.is_empty() == every at in 0..@played { @events[at].action is :write(_) | :flush }
 
 pub fn Playback.new(recording: Recording) -> Playback {
   claim result.events == recording.events and result.played == 0
@@ -28,6 +33,7 @@ pub fn Playback.new(recording: Recording) -> Playback {
 
 // Plays the next event and returns its line, or returns none at the end of the recording.
 pub fn Playback.advance(edit self) -> Int? {
+  claim @events == old @events and @safe_disk.size == old @safe_disk.size
   claim if old @played < @events.size {
     @played == old @played + 1 and result == @events[old @played].line
   } else {
@@ -56,10 +62,16 @@ pub fn Playback.advance(edit self) -> Int? {
 }
 
 // Nothing is expected of a disk before the first `must`, while it's still being formatted.
-pub fn Playback.is_graded(self) -> Bool { not @expected.is_empty() }
+pub fn Playback.is_graded(self) -> Bool {
+  claim result == any at in 0..@played { @events[at].action is :must(_) | :may(_) }
+
+  not @expected.is_empty()
+}
 
 // The lines of the writes that a power failure could lose now, oldest first.
 pub fn Playback.unflushed_lines(self) -> List<Int> {
+  claim result == writes_since_flush(@events, @played)
+
   @events[@flushed..@played].filter(event => event.action is :write(_)).map(event => event.line)
 }
 
@@ -96,6 +108,27 @@ spec fn after_crash(events: [Event], count: Int, lost: Set<Int>, slot: Int) -> I
   }
 }
 
+// Whether recovery may find `content` after the first `count` events: the latest `must` names it,
+// or a `may` since then.
+spec fn is_expected(events: [Event], count: Int, content: Int) -> Bool {
+  event = events.get(count - 1) else return false
+  match event.action {
+    :must(named) => named == content
+    :may(named) if named == content => true
+    else => is_expected(events, count - 1, content)
+  }
+}
+
+// The lines of the writes among the first `count` events that no flush has followed.
+spec fn writes_since_flush(events: [Event], count: Int) -> [Int] {
+  event = events.get(count - 1) else return []
+  match event.action {
+    :flush => []
+    :write(_) => writes_since_flush(events, count - 1) + [event.line]
+    else => writes_since_flush(events, count - 1)
+  }
+}
+
 spec fn writes(event: Event, slot: Int, content: Int) -> Bool {
   event.action is :write(write) and write.slot == slot and write.content == content
 }
@@ -120,4 +153,24 @@ pub proof fn flushed_write_survives(
   if flushed_at < count - 1 {
     flushed_write_survives(events, written_at, flushed_at, count - 1, lost, slot)
   }
+}
+
+// No possible disk is overlooked by losing only the writes that `unflushed_lines` gives.
+pub proof fn other_losses_change_nothing(
+  events: [Event],
+  count: Int,
+  first: Set<Int>,
+  second: Set<Int>,
+  slot: Slot,
+) {
+  require every line in writes_since_flush(events, count) { first.has(line) == second.has(line) }
+  claim after_crash(events, count, first, slot) == after_crash(events, count, second, slot)
+}
+
+// However the `may` lines were ordered or repeated, the same expectations can be merged.
+pub proof fn same_expectations_are_equal(first: Playback, second: Playback) {
+  require every content: ContentId { first.expected.has(content) == second.expected.has(content) }
+  claim first.expected == second.expected
+
+  same_members_sorted(first.expected, second.expected, (low, high) => low < high)
 }
