@@ -1,5 +1,6 @@
 // Plays a recording one event at a time, and says what a power failure would leave at each point.
-import ./recording { ContentId, Event, Recording, Slot, empty }
+import ./losses
+import ./recording { ContentId, Event, Recording, Slot, are_in_order, empty }
 
 // The content of each slot.
 pub type DiskImage = List<ContentId>
@@ -12,6 +13,7 @@ pub type Playback {
   // What recovery may find now. It's sorted and has no repeats, so equal sets are equal lists.
   pub readonly expected: List<ContentId> = [],
 }
+  claim are_in_order(@events)
   claim @flushed <= @played <= @events.size
   claim @flushed == 0 or @events[@flushed - 1].action is :flush
   claim every at in @flushed..@played { @events[at].action is not :flush }
@@ -71,6 +73,7 @@ pub fn Playback.is_graded(self) -> Bool {
 // The lines of the writes that a power failure could lose now, oldest first.
 pub fn Playback.unflushed_lines(self) -> List<Int> {
   claim result == writes_since_flush(@events, @played)
+  claim losses.is_ascending(result) by { writes_are_in_order(@events, @played) }
 
   @events[@flushed..@played].filter(event => event.action is :write(_)).map(event => event.line)
 }
@@ -127,6 +130,16 @@ spec fn writes_since_flush(events: [Event], count: Int) -> [Int] {
     :write(_) => writes_since_flush(events, count - 1) + [event.line]
     else => writes_since_flush(events, count - 1)
   }
+}
+
+proof fn writes_are_in_order(events: [Event], count: Int) {
+  require are_in_order(events), 0 <= count <= events.size
+  claim losses.is_ascending(writes_since_flush(events, count))
+  claim every line in writes_since_flush(events, count) {
+    count > 0 and line <= events[count - 1].line
+  }
+
+  if count > 0 { writes_are_in_order(events, count - 1) }
 }
 
 spec fn writes(event: Event, slot: Int, content: Int) -> Bool {

@@ -33,6 +33,14 @@ pub type Recording {
   pub readonly contents: List<List<u8>>,
   pub readonly events: List<Event>,
 }
+  claim are_in_order(@events)
+
+// A line names just one event, and a lower line is an earlier one.
+pub spec fn are_in_order(events: [Event]) -> Bool {
+  every at in 0..events.size {
+    every earlier in 0..at { events[earlier].line < events[at].line }
+  }
+}
 
 pub table Problem | message: LogLine {
   no_disk         | "a recording begins with `disk BLOCK_SIZE BLOCK_COUNT`"
@@ -54,6 +62,10 @@ Malformed is Shown {
 pub fn parse(text: [u8]) -> Recording {
   var parser: Parser? = none, line = 0
   for raw_line in (text.strip_suffix("\n") else text).split('\n') {
+    invariant if parser is some(started) {
+      every event in started.events { event.line <= line }
+    }
+
     line += 1
     statement = raw_line.trim()
     if statement.is_empty() or statement.starts_with("#") { continue }
@@ -83,6 +95,7 @@ type Parser {
   events: List<Event> = [],
   has_must: Bool = false,
 }
+  claim are_in_order(@events)
 
 fn Parser.new(header: [u8]) -> Parser {
   ["disk", size, count] = header.words().list() else fail Problem.no_disk
@@ -95,6 +108,9 @@ fn Parser.new(header: [u8]) -> Parser {
 }
 
 fn Parser.add_event(edit self, line: Int, statement: [u8]) {
+  proved require every event in @events { event.line < line }
+  claim every event in @events { event.line <= line }
+
   (keyword, rest) = cut_word(statement)
   action: Action = match keyword {
     "write" => :write(@parse_write(rest))
