@@ -30,6 +30,33 @@ test "agrees with ranking every subset" (count: WriteCount, limit: SmallLimit) {
   expect subsets.all(lost => picked.has(lost) or min(lost.size, count - lost.size) >= farthest)
 }
 
+// The losses are proved to be different subsets, so the right number of them is all of them.
+test "every subset is chosen for as many writes as any limit can cover" {
+  count = each(0..=16)
+  limit = max(1 << count, 2)
+  expect is_exhaustive(count, limit)
+  expect choose(List.filled_by(count, at => at), limit).size == 1 << count
+}
+
+test "of equally near subsets, those that single out the newest writes come first" (
+  count: WriteCount,
+  limit: SmallLimit,
+) {
+  lines = List.filled_by(count, at => at)
+
+  // The lowest bit stands for the newest write, and the sort is stable.
+  singled_out = List
+    .filled_by(1 << count, mask => lines.filter(line => ((mask >> (count - 1 - line)) & 1) == 1))
+    .sorted_by(few => few.size)
+  var ranked = List<List<Int>>()
+  for few in singled_out {
+    if few.size * 2 <= count { ranked.push(few) }
+    if few.size * 2 < count { ranked.push(lines.filter(line => not few.has(line))) }
+  }
+
+  expect Set.of(spelled_out(lines, limit)) == Set.of(ranked.first_items(limit))
+}
+
 test "a higher limit drops nothing" (count: WriteCount, limit: SmallLimit) {
   lines = List.filled_by(count, at => at)
   expect Set.of(spelled_out(lines, limit + 1)).has_all(Set.of(spelled_out(lines, limit)))
