@@ -39,28 +39,48 @@ pub data Coverage {
   limited_points: Int = 0,  // The crash points that had more possible states than the limit.
 }
 
-// Visits the crashes by their line, and at one line in the order that `losses.choose` gives.
+// Visits the crashes in the order of reporting, so the first with some state is the earliest.
 pub fn for_each<E>(
   recording: Recording,
   limit: losses.Limit,
   visit: fn(take Crash, take State) fails E,
 ) -> Coverage {
+  claim before call_visit(crash, _, _) {
+    every call_visit(earlier, _, _) returned _ { earlier.comes_before(crash) }
+  }
+
   var playback = Playback.new(recording), coverage = Coverage {}
   while playback.advance() is some(line) {
+    invariant every call_visit(earlier, _, _) returned _ { playback.has_reached(earlier.line) }
+
     if not playback.is_graded() { continue }
 
     unflushed = playback.unflushed_lines()
     coverage.points += 1
     if not losses.is_exhaustive(unflushed.size, limit) { coverage.limited_points += 1 }
-    for loss in take losses.choose(unflushed, limit) {
+    chosen = losses.choose(unflushed, limit)
+    spec all_chosen = chosen
+    for at, loss in take chosen {
+      invariant every call_visit(earlier, _, _) returned _ {
+        earlier.line < line
+          or (earlier.line == line and every later in at..all_chosen.size {
+            losses.is_simpler(earlier.lost, losses.lost_lines(all_chosen[later], unflushed))
+          })
+      }
+
       coverage.crashes += 1
       lost = loss.among(unflushed)
       state = State.new(playback, lost)
-      visit(Crash { line, lost }, state)
+      call_visit(Crash { line, lost }, state, visit)
     }
   }
 
   coverage
+}
+
+// A claim can't name the calls of a parameter, so they go through here.
+fn call_visit<E>(take crash: Crash, take state: State, visit: fn(take Crash, take State) fails E) {
+  visit(crash, state)
 }
 
 pub table NoSuchCrash | message: LogLine {

@@ -63,6 +63,10 @@ pub fn Playback.advance(edit self) -> Int? {
   event.line
 }
 
+pub spec fn Playback.has_reached(self, line: Int) -> Bool {
+  @played > 0 and line <= @events[@played - 1].line
+}
+
 // Nothing is expected of a disk before the first `must`, while it's still being formatted.
 pub fn Playback.is_graded(self) -> Bool {
   claim result == any at in 0..@played { @events[at].action is :must(_) | :may(_) }
