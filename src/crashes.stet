@@ -111,7 +111,11 @@ pub fn find(recording: Recording, line: Int, lost_lines: Str?) -> (Crash, State)
 // memory.
 pub type Seen { digests: Set<[u8; 32]> = Set() }
 
-pub fn Seen.new() -> Seen { Seen {} }
+pub fn Seen.new() -> Seen {
+  claim result.digests.is_empty()
+
+  Seen {}
+}
 
 // Returns true if the state is new.
 pub fn Seen.add(edit self, state: State) -> Bool {

@@ -43,6 +43,9 @@ type TooMuchOutput {}
 // `program` is an absolute path. This fails, and gives no verdict, if the command couldn't be given
 // a fair run.
 pub fn check(program: Str, recording: Recording, state: State, timeout: Duration) -> Verdict {
+  claim before run { write_image(disk: state.disk) returned _ }
+  claim if succeeds and result is :passed { judge returned none }
+
   expected = state.expected.map(id => recording.contents[id])
   io.with_temp_folder(folder => {
     write_image("{folder}/disk.img", recording, state.disk)

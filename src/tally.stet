@@ -22,9 +22,14 @@ pub type Tally {
       and every other in @failures { not other.crash.comes_before(reported.crash) }
   }
 
-pub fn Tally.new() -> Tally { Tally {} }
+pub fn Tally.new() -> Tally {
+  claim result.passed == 0 and result.failed == 0 and result.unchecked == 0
+
+  Tally {}
+}
 
 pub fn Tally.add(edit self, take crash: Crash, take verdict: Verdict) {
+  claim @unchecked == old @unchecked
   claim match verdict {
     :passed => @passed == old @passed + 1 and @failures == old @failures
     :failed(failure) =>
@@ -43,7 +48,11 @@ pub fn Tally.add(edit self, take crash: Crash, take verdict: Verdict) {
   }
 }
 
-pub fn Tally.add_unchecked(edit self) { @unchecked += 1 }
+pub fn Tally.add_unchecked(edit self) {
+  claim @unchecked == old @unchecked + 1 and @passed == old @passed and @failures == old @failures
+
+  @unchecked += 1
+}
 
 pub fn Tally.snapshot(self) -> Tally { self }
 
