@@ -1,6 +1,7 @@
 // These tests run the real main on a simulated machine, where each recovery command is a fixed
 // script. The scripts in test/ use real commands, which read their disks.
 import exec { Script }
+import file_details
 import unix { SignalKind }
 import server/scenarios {
   CommandResult, main_host, read_file, run_command, start_command, wait, write_file,
@@ -37,6 +38,10 @@ fn with_class(scene: fn()) {
 
     scene()
   })
+}
+
+fn link(target: Path, at: Path) {
+  file_details.make_symlink(target, at) catch e { panic("{e}") }
 }
 
 fn is_tmp_clean() -> Bool {
@@ -99,6 +104,22 @@ test "a student who can't be graded gets no score, and doesn't stop the rest" {
 
         """,
     }
+  })
+}
+
+test "a link out of the class, or to another's recording, isn't graded" {
+  with_class(() => {
+    write_file("/elsewhere/recording.txt", idle)
+    write_file("/class/al/recover", "")
+    link("/elsewhere", "/class/abe")
+    link("../ann/recording.txt", "/class/al/recording.txt")
+    outcome = run_command("grade /class")
+    expect outcome.exit_code == 1
+    expect outcome.stdout.starts_with("""
+      abe: not graded: "/class/abe": access is denied
+      al: not graded: "/class/al/recording.txt": it's a symbolic link, which isn't followed
+      {ann_passes}
+      """)
   })
 }
 

@@ -1,5 +1,6 @@
 import exec { Script }
 import server/scenarios
+import ./model { Steps }
 import ./playback { Playback }
 import ./recording { parse }
 import ./turns
@@ -35,6 +36,18 @@ test "an image has each block in its place, and zeros elsewhere" {
   expect io.read("disk.img") == "c\0\0\0ab\0\0"
 }
 
+test "each crash's image file holds the model's disk" (steps: Steps) {
+  recording = parse(model.recording_text(steps))
+  var images = List<Text>()
+  _ = crashes.for_each(recording, model.no_limit, (_, state) => {
+    write_image("disk.img", recording, state.disk)
+    images.push(io.read_text("disk.img").replace("\0", "."))
+    io.remove("disk.img")
+  })
+
+  expect images == model.all_crashes(steps).map(crash => crash.disk)
+}
+
 test "other tasks run while a large image is written" {
   writes = List.filled_by(2000, block => "write {block} 01\n").join("")
   recording = parse("disk 1 2000\nmust 00\n{writes}")
@@ -47,6 +60,14 @@ test "any of the expected contents passes" {
     == :passed
 }
 
+test "long contents pass where short ones are expected too" {
+  long = "x".repeat(9000)
+  recording = parse("disk 1 1\nmust 00\nmay \"{long}\"\nmay 01")
+  io.make_folders("/tmp")
+  Exec.register("/ann/recover", Script { steps: [:stdout(long)] })
+  expect check("/ann/recover", recording, final_state(recording), 5s) == :passed
+}
+
 test "other contents fail" {
   found = each("", "ol", "old\n")
   expect verdict_on(Script { steps: [:stdout(found)] })
@@ -57,6 +78,16 @@ test "other contents fail" {
 test "the right contents don't excuse an exit code" {
   expect verdict_on(Script { code: 3, steps: [:stdout("old"), :stderr("bad inode")] })
     == :failed(Failure { fault: :exited(3), errors: "bad inode".bytes })
+}
+
+test "only the last 1,000 bytes of standard error are kept" {
+  end = "z".repeat(1000)
+  expect verdict_on(Script { code: 3, steps: [:stderr("start"), :stderr(end)] })
+    == :failed(Failure { fault: :exited(3), errors: end.bytes })
+}
+
+test "a command gets all of its time" {
+  expect verdict_on(Script { steps: [:sleep(4990ms), :stdout("old")] }) == :passed
 }
 
 test "a command that hangs is killed at its time limit" {

@@ -23,9 +23,10 @@ add_student killed 'kill -KILL $$'
 add_student lingers "setsid sleep 60 > /dev/null 2>&1 & echo \$! >> '$PWD/pids'; printf ok"
 add_student missing ''
 rm class/missing/recover
-add_student pries 'printf "ok${SECRET-}"'
+add_student pries 'cat; [ "${PATH##*:}" = /course/tools ] && printf "ok${SECRET-}"'
 add_student quits 'sleep 60 & exit 3'
-add_student scribbles 'set -e; [ "$(ls)" = disk.img ]; [ "$(wc -c < "$1")" = 8 ]
+add_student scribbles 'set -e; [ "$HOME" = "$(pwd -P)" ]; [ "$TMPDIR" = "$HOME" ]
+[ "$(ls)" = disk.img ]; [ "$(wc -c < "$1")" = 8 ]
 echo more >> "$1"; touch "$TMPDIR/litter" "$HOME/more-litter"; printf ok'
 
 cat > expected <<END
@@ -63,7 +64,7 @@ scribbles: 100.0% (2 of 2 cases passed, merged from 3 crashes)
 END
 
 code=0
-SECRET=answers "$PROGRAM" grade class/ -j 2 > out || code=$?
+echo typed | SECRET=answers PATH=$PATH:/course/tools "$PROGRAM" grade class/ -j 2 > out || code=$?
 diff expected out
 [ "$code" = 1 ]
 
