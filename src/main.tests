@@ -44,6 +44,15 @@ fn link(target: Path, at: Path) {
   file_details.make_symlink(target, at) catch e { panic("{e}") }
 }
 
+fn lock_running_checks_folder(mode: Int) {
+  folder = Exec.start_settings[0].folder else panic("a check has a folder")
+  io.make_folders("{folder}/root")
+  io.save("{folder}/root/note", "draft")
+  link("/class/bo", "{folder}/root/outside")
+  file_details.chmod("{folder}/root", mode)
+  file_details.chmod(folder, mode)
+}
+
 fn is_tmp_clean() -> Bool {
   (io.list_names("/tmp") catch e { panic("{e}") }) == ["other"]
 }
@@ -120,6 +129,19 @@ test "a link out of the class, or to another's recording, isn't graded" {
       al: not graded: "/class/al/recording.txt": it's a symbolic link, which isn't followed
       {ann_passes}
       """)
+  })
+}
+
+test "a command's folder is removed even if it made parts of it read-only" {
+  with_class(() => {
+    process = start_command("replay /class/ann --line 2")
+    wait(500ms)
+    lock_running_checks_folder(each(0o555, 0)) catch e { panic("{e}") }
+    is_interrupted = each(false, true)
+    if is_interrupted { process.signal(:int) }
+    expect process.wait_for_exit(1s) == if is_interrupted { 130 } else { 0 }
+    expect is_tmp_clean()
+    expect (file_details.metadata("/class/bo", false) catch e { panic("{e}") })?.mode == 0o755
   })
 }
 

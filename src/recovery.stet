@@ -6,6 +6,7 @@ import ./crashes { State }
 import ./pauses
 import ./playback { DiskImage }
 import ./recording { Recording, empty }
+import ./scratch
 
 pub type Fault =
   | wrong_contents(found: List<u8>, expected: List<List<u8>>)
@@ -47,7 +48,7 @@ pub fn check(program: Str, recording: Recording, state: State, timeout: Duration
   claim if succeeds and result is :passed { judge returned none }
 
   expected = state.expected.map(id => recording.contents[id])
-  io.with_temp_folder(folder => {
+  scratch.with_folder(folder => {
     write_image("{folder}/disk.img", recording, state.disk)
     (verdict, was_paused) = pauses.watch(() => run(program, folder, expected, timeout))
 
