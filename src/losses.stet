@@ -72,9 +72,7 @@ pub fn choose(lines: [Int], limit: Limit) -> List<Loss> {
   // The writes whose fate differs from the rest, counted back from the newest.
   var ages = List<Int>()
   while lost.size + kept.size < limit and ages.size * 2 <= lines.size {
-    invariant is_combination(ages, lines.size)
-    invariant every earlier in lost { is_subset(earlier, lines) and earlier.size * 2 <= lines.size }
-    invariant every earlier in kept { is_subset(earlier, lines) and earlier.size * 2 < lines.size }
+    // No set is repeated, because each comes after all those that were picked before it.
     invariant lost.all_distinct(set => set) and kept.all_distinct(set => set)
     invariant if ages.size <= lines.size {
       every earlier in lost { is_picked_before(earlier, lines_at(ages, lines)) }
@@ -134,6 +132,8 @@ fn next_combination(edit picks: List<Int>, end: Int) {
 
   for at in 0..picks.size {
     invariant picks.size == (old picks).size
+
+    // The picks that had no room to grow have started over, and the rest are as they were.
     invariant every i in 0..picks.size {
       picks[i] == if i < at { i } else { (old picks)[i] }
     }

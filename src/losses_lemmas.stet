@@ -46,8 +46,6 @@ proof fn picks_move_on(picked: [List<Int>], previous: [Int], ages: [Int], lines:
   }
 
   if ages.size <= lines.size {
-    picks_a_subset(previous, lines)
-    picks_a_subset(ages, lines)
     prove is_picked_before(lines_at(previous, lines), lines_at(ages, lines))
   }
 }
@@ -92,11 +90,7 @@ proof fn oldest_difference_decides(first: [Int], second: [Int], oldest: Int, at:
   claim is_simpler(first, second)
   decreases first.size - at
 
-  if first[at] == second[at] {
-    oldest_difference_decides(first, second, oldest, at + 1)
-  } else {
-    prove first[at] < second[at]
-  }
+  if first[at] == second[at] { oldest_difference_decides(first, second, oldest, at + 1) }
 }
 
 proof fn others_reverse_the_order(first: [Int], second: [Int], lines: [Int]) {

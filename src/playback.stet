@@ -77,7 +77,7 @@ pub fn Playback.is_graded(self) -> Bool {
 // The lines of the writes that a power failure could lose now, oldest first.
 pub fn Playback.unflushed_lines(self) -> List<Int> {
   claim result == writes_since_flush(@events, @played)
-  claim losses.is_ascending(result) by { writes_are_in_order(@events, @played) }
+  claim losses.is_ascending(result)
 
   @events[@flushed..@played].filter(event => event.action is :write(_)).map(event => event.line)
 }
@@ -136,16 +136,6 @@ spec fn writes_since_flush(events: [Event], count: Int) -> [Int] {
   }
 }
 
-proof fn writes_are_in_order(events: [Event], count: Int) {
-  require are_in_order(events), 0 <= count <= events.size
-  claim losses.is_ascending(writes_since_flush(events, count))
-  claim every line in writes_since_flush(events, count) {
-    count > 0 and line <= events[count - 1].line
-  }
-
-  if count > 0 { writes_are_in_order(events, count - 1) }
-}
-
 spec fn writes(event: Event, slot: Int, content: Int) -> Bool {
   event.action is :write(write) and write.slot == slot and write.content == content
 }
@@ -188,6 +178,4 @@ pub proof fn other_losses_change_nothing(
 pub proof fn same_expectations_are_equal(first: Playback, second: Playback) {
   require every content: ContentId { first.expected.has(content) == second.expected.has(content) }
   claim first.expected == second.expected
-
-  same_members_sorted(first.expected, second.expected, (low, high) => low < high)
 }

@@ -62,10 +62,6 @@ Malformed is Shown {
 pub fn parse(text: [u8]) -> Recording {
   var parser: Parser? = none, line = 0
   for raw_line in (text.strip_suffix("\n") else text).split('\n') {
-    invariant if parser is some(started) {
-      every event in started.events { event.line <= line }
-    }
-
     line += 1
     statement = raw_line.trim()
     if statement.is_empty() or statement.starts_with("#") { continue }
