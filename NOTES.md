@@ -12,6 +12,8 @@ SPEC.md is a brief, so these were decided without the owner.
   a time limit, but no sandbox.
 - **Whose fault is a SIGKILL?** The grader can't tell whether the student's code or something else used
   up the machine's memory, so that student is reported as not graded.
+- **Whose fault is a timeout while the grader was stopped,** as by Ctrl-Z or a stuck disk? If it was
+  stopped for a second or more during that check, it can't tell, so that student is not graded.
 
 ## Rules that must always hold
 1. No crash takes away a write that a completed flush made safe.
@@ -25,8 +27,6 @@ SPEC.md is a brief, so these were decided without the owner.
 ## Other rules that a user would notice
 - A student whose `recover` is missing or can't be started, or whose image can't be written, is not
   graded, rather than given 0. The other students still are.
-- If a check runs out of time, and the grader was stopped for a second or more during it, as by
-  Ctrl-Z or a stuck disk, that student is not graded.
 - Plain files and hidden folders in the class are ignored. A student's folder can't be a link that
   leaves the class, and recording.txt can't be a link at all.
 - Cases are merged within one student, never across students.
@@ -34,6 +34,7 @@ SPEC.md is a brief, so these were decided without the owner.
 - A command is stopped once it has printed 256 bytes more than the longest expected contents.
 - A report shows up to the last 1,000 bytes of the failing command's standard error.
 - After Ctrl-C, SIGTERM or SIGHUP, the grades already printed stand, and no partial one is printed.
+  SIGQUIT and SIGKILL end the grader at once, and leave the running checks' folders in TMPDIR.
 - `replay` takes any possible crash, even one that `--max-states` left out.
 - If a folder's name has a control character or isn't UTF-8, the command that repeats its case
   spells it as `$'…'`, which needs a shell such as bash or zsh.

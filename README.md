@@ -66,20 +66,34 @@ out of budget or was `not graded`, as for a malformed recording. `replay` exits 
 passes and 1 if it fails. Both exit with 2 on any other error.
 
 ## What's proved and what's tested
-Proved:
+Proved, of the events that were read from a recording:
 - Whichever writes a crash loses, the disk that's worked out for it keeps each write that came
-  before a completed flush, unless a later write to that block replaced it. Reading the recording
-  and writing that disk to a file are only tested.
-- No more than `--max-states` sets of lost writes are chosen at a line. Which ones is only tested.
+  before a completed flush, unless a later write to that block replaced it.
+- The writes that count as unflushed are exactly those since the last flush, and losing any other
+  would change nothing.
+- The expected contents are exactly those of the latest `must` and of each `may` since.
+- No more than `--max-states` sets of lost writes are chosen at a line. They're all different, hold
+  only unflushed writes, and include losing none and losing all. Which others are chosen, and that
+  all are if they fit, is only tested.
+- Crashes are ordered by the lowest line, then the fewest lost writes, then the oldest, and no two
+  tie. They're listed in that order. That the listing skips none, and gives each its own disk, is
+  only tested.
 - A state counts as new exactly when its SHA-256 digest hasn't been seen, and different states are
-  hashed from different bytes. That identical disks and expectations make equal states, and that
-  each new one is run once, are only tested.
+  hashed from different bytes. Reordering or repeating `may` lines makes no difference to it. That
+  identical bytes make equal states, and that each new one is run once, are only tested.
 - In whatever order verdicts are tallied, the failure that's kept is one of them, and none of the
-  others is at an earlier line. No two different crashes tie.
+  others comes before it. That each verdict reaches the tally is only tested.
 - The score is the share of tallied cases that passed, and is 100% exactly when all of them did.
-- A command's exit status and output are accepted exactly when they are 0 and one of the expected
-  contents.
+- A command is only run once its image has been written without an error, and only passes if an exit
+  status and output were accepted. Those are accepted exactly when they are 0 and one of the expected
+  contents. Collecting them from the command is only tested.
 
-The rest is only tested. Listing, merging, replaying and parallel checking are compared with a slow
-model. Reports, time limits, signals and a failing disk are tried on a simulated machine. The scripts
-in test/ grade long recordings, and real commands that crash, hang, flood or leave processes behind.
+The rest is only tested, including what a recording's text is read as and what an image file holds.
+Listing, merging, images, replaying and parallel checking are compared with a slow model. Reports,
+time limits, the number of jobs, signals, pauses, cleanup and a failing disk are tried on a simulated
+machine. Other tests see that listing cases and writing images let running checks go on. The scripts
+in test/ grade long recordings, oddly named folders, and real commands that crash, hang, flood, leave
+processes behind or are interrupted. slow/wide.sh needs a quiet machine, so it's run by hand.
+
+Checked at run time: a timeout doesn't count against a student if the grader itself stopped for a
+second or more during that check. A shorter delay, or a machine that's just busy, isn't noticed.
