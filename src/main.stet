@@ -102,7 +102,7 @@ fn main() -> u8 {
   command = cli.read<Subcommand>("crashgrade") catch e { return cli.report(e) }
 
   // A signal cancels the checks, which then kill their commands and remove their disks.
-  (exit_code, received) = sockets.until_signal([:int, :term, :hup], 15s, () => {
+  (exit_code, received) = sockets.until_signal([:int, :term, :hup, :quit], 15s, () => {
     run(command) catch e { io.report(2, "crashgrade: {e}") }
   })
 

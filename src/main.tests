@@ -159,7 +159,12 @@ test "a class that's missing or empty is an error" {
 
 test "a signal keeps the finished grades, gives no partial one and cleans up" {
   with_class(() => {
-    (signal, exit_code) = each((SignalKind.hup, 129), (SignalKind.int, 130), (SignalKind.term, 143))
+    (signal, exit_code) = each(
+      (SignalKind.hup, 129),
+      (SignalKind.int, 130),
+      (SignalKind.quit, 131),
+      (SignalKind.term, 143),
+    )
     process = start_command("grade /class -j 2")
     wait(2500ms)
     expect not is_tmp_clean()

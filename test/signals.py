@@ -20,7 +20,7 @@ wait
 (student / "recover").chmod(0o755)
 
 for arguments in (["grade", "class"], ["replay", "class/ann", "--line", "2"]):
-    for sent in (signal.SIGHUP, signal.SIGINT, signal.SIGTERM):
+    for sent in (signal.SIGHUP, signal.SIGINT, signal.SIGQUIT, signal.SIGTERM):
         print(*arguments, sent.name, flush=True)
         signal.signal(sent, signal.SIG_DFL)  # Otherwise the grader could inherit "ignore".
         grader = subprocess.Popen(
