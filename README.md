@@ -79,8 +79,9 @@ Proved, of the events that were read from a recording:
   tie. They're listed in that order. That the listing skips none, and gives each its own disk, is
   only tested.
 - A state counts as new exactly when its SHA-256 digest hasn't been seen, and different states are
-  hashed from different bytes. Reordering or repeating `may` lines makes no difference to it. That
-  identical bytes make equal states, and that each new one is run once, are only tested.
+  hashed from different bytes. Two crashes that allow the same contents have equal expectations,
+  whatever order their `may` lines came in. That identical bytes are recognized as the same contents,
+  and that each new state is run once, are only tested.
 - In whatever order verdicts are tallied, the failure that's kept is one of them, and none of the
   others comes before it. That each verdict reaches the tally is only tested.
 - The score is the share of tallied cases that passed, and is 100% exactly when all of them did.
