@@ -55,6 +55,22 @@ test "refuses a bad event, and names its line" {
   expect parse("disk 4 2\n{statement}\n") fails e and e == Malformed { line: 2, problem }
 }
 
+// Python's json.dumps writes these for bytes that it decoded with "surrogateescape".
+test "refuses half a surrogate pair, which stands for no bytes" {
+  statement = each("write 0", "may", "must")
+  half = each(`"\udc80"`, `"a\udcff"`, `"\ud83d"`, `"\ude00\ud83d"`)
+  expect parse("disk 8 1\nmust 00\n{statement} {half}") fails Malformed {
+    line: 3,
+    problem: :bad_data,
+  }
+}
+
+test "reads a whole surrogate pair, and text that only looks like half of one" {
+  (data, hex) =
+    each((`"\ud83d\ude00"`, "f09f9880"), (`"\ufffd"`, "efbfbd"), (`"\\udc80"`, "5c7564633830"))
+  expect codec.hex(parse("disk 8 1\nmust {data}").contents[1]) == hex
+}
+
 test "refuses a missing or impossible disk" {
   expect parse(each("", "flush", "disk 4")) fails Malformed { line: 1, problem: :no_disk }
   expect parse(
