@@ -40,8 +40,9 @@ A class is a folder with a folder for each student, which holds two files.
 | `must DATA` | From here on, recovery has to find these contents. Record it when an operation is reported durable. |
 | `may DATA` | Until the next `must`, recovery may also find these. Record it before an operation begins. |
 
-DATA is a JSON string, such as `"note: draft\n"`, or hex, such as `ff00`. Crashes begin at the first
-`must`, so put the formatting of the disk before it.
+DATA is a JSON string, such as `"note: draft\n"`, or hex, such as `ff00`. A string stands for its
+UTF-8, so write any other bytes in hex. Crashes begin at the first `must`, so put the formatting of
+the disk before it.
 
 **`recover`** is an executable. It's run as `recover disk.img` in a new temporary folder, with no
 input, and with your PATH but not your other variables. HOME and TMPDIR are that folder. It may

@@ -159,6 +159,8 @@ fn cut_word(text: [u8]) -> ([u8], [u8]) {
 
 fn parse_data(text: [u8]) -> List<u8> {
   if text.starts_with("\"") {
+    // The decoder would turn any of these into U+FFFD, and so make different data equal.
+    if json.has_lone_surrogate(text) { fail Problem.bad_data }
     quoted = text.utf8() else fail Problem.bad_data
     return (json.try_decode<Text>(quoted) else fail Problem.bad_data).into_bytes()
   }
