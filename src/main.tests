@@ -262,6 +262,14 @@ test "a replay saves the crashed disk, but never over another file" {
   })
 }
 
+test "a replay leaves no image if the disk fills up as it saves one" {
+  with_class(() => {
+    main_host().edit_disk(disk => { disk.free_bytes = 4 })
+    expect run_command("replay /class/bo --line 5 --save crash.img").exit_code == 2
+    expect read_file("crash.img") is none
+  })
+}
+
 test "a replay refuses a crash that can't happen" {
   with_class(() => {
     write_file("/class/bo/recording.txt", "disk 4 8\nwrite 0 01\nmust 01\nflush\nwrite 1 01\n")
