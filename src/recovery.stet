@@ -63,6 +63,13 @@ pub fn check(program: Str, recording: Recording, state: State, timeout: Duration
 
 // Creates a sparse file, and fails if the name is taken.
 pub fn write_image(path: Path, recording: Recording, disk: DiskImage) {
+  // Part of an image would look like a disk that lost flushed writes.
+  claim if fails {
+    after io.create_new(created, _) returned _ { io.remove(created, _) called }
+  }
+
+  claim before io.remove(removed, _) { io.create_new(removed, _) returned _ }
+
   file = io.create_new(path, replacing: none)
   file.resize(recording.block_size * recording.block_count)
   for slot, content in disk {
