@@ -71,16 +71,22 @@ pub fn write_image(path: Path, recording: Recording, disk: DiskImage) {
   claim before io.remove(removed, _) { io.create_new(removed, _) returned _ }
 
   file = io.create_new(path, replacing: none)
-  file.resize(recording.block_size * recording.block_count)
-  for slot, content in disk {
-    if content == empty { continue }
-    file.write_at(recording.blocks[slot] * recording.block_size, recording.contents[content])
 
-    // Other checks' clocks are running, so their output mustn't wait for a large image.
-    if not tasks.yield_now() { fail file.error(:canceled) }
+  {
+    file.resize(recording.block_size * recording.block_count)
+    for slot, content in disk {
+      if content == empty { continue }
+      file.write_at(recording.blocks[slot] * recording.block_size, recording.contents[content])
+
+      // Other checks' clocks are running, so their output mustn't wait for a large image.
+      if not tasks.yield_now() { fail file.error(:canceled) }
+    }
+
+    file.close()
+  } catch e {
+    as_cleanup(() => io.remove(path)) catch _ {}  // `e` is the failure to report.
+    fail e
   }
-
-  file.close()
 }
 
 fn run(program: Str, folder: Path, expected: [List<u8>], timeout: Duration) -> Verdict {
