@@ -20,6 +20,7 @@ add_student delegates '(sleep 0.15; printf ok) &'
 add_student floods 'exec yes 0123456789012345678'
 add_student hangs "sleep 60 & echo \$! \$\$ >> '$PWD/pids'; trap '' TERM; wait"
 add_student killed 'kill -KILL $$'
+add_student killed-in-script 'sh -c "kill -KILL \$\$"'
 add_student lingers "setsid sleep 60 > /dev/null 2>&1 & echo \$! >> '$PWD/pids'; printf ok"
 add_student missing ''
 rm class/missing/recover
@@ -50,6 +51,7 @@ hangs: 0.0% (0 of 2 cases passed, merged from 3 crashes)
   recovery ran out of time
   to repeat: crashgrade replay class/hangs --line 2 --timeout 5s
 killed: not graded: something else killed the recovery command, perhaps for lack of memory
+killed-in-script: not graded: something else killed the recovery command, perhaps for lack of memory
 lingers: 0.0% (0 of 2 cases passed, merged from 3 crashes)
   earliest failure: the power fails after line 2, and no write is lost
   recovery left a process running
