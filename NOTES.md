@@ -11,7 +11,8 @@ SPEC.md is a brief, so these were decided without the owner.
 - **Is a student's code hostile?** It's taken to be buggy, and no worse. It gets a private copy and
   a time limit, but no sandbox.
 - **Whose fault is a SIGKILL?** The grader can't tell whether the student's code or something else used
-  up the machine's memory, so that student is reported as not graded.
+  up the machine's memory, so that student is reported as not graded. Exit code 137 counts too, since
+  that's how a script passes a SIGKILL on.
 - **Whose fault is a timeout while the grader was stopped,** as by Ctrl-Z or a stuck disk? If it was
   stopped for a second or more during that check, it can't tell, so that student is not graded.
 

@@ -30,6 +30,9 @@ const straggler_grace = 500ms
 // A bug ends a command by another signal. This one comes from outside, as when memory runs out.
 const sigkill = 9
 
+// A shell or a container exits with this if the program that it ran got that signal.
+const sigkill_exit_code = 128 + sigkill
+
 pub table UnfairRun   | message: LogLine {
   killed_from_outside | "something else killed the recovery command, perhaps for lack of memory"
   grader_paused       | "a check ran out of time while the grader was paused or held up"
@@ -125,7 +128,10 @@ fn run(program: Str, folder: Path, expected: [List<u8>], timeout: Duration) -> V
     }
   }
 
-  if ended.status == :killed(sigkill) { fail UnfairRun.killed_from_outside }
+  if ended.status == :killed(sigkill) or ended.status == :exited(sigkill_exit_code) {
+    fail UnfairRun.killed_from_outside
+  }
+
   fault = judge(ended.status, output, expected) else return :passed
   failed(fault, ended.error)
 }
