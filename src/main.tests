@@ -174,6 +174,19 @@ test "a signal keeps the finished grades, gives no partial one and cleans up" {
   })
 }
 
+test "a signal cleans up even if the disk is slow to answer" {
+  with_class(() => {
+    process = start_command("grade /class -j 2")
+    wait(1500ms)
+    main_host().set_disk_fault(:stalled("/tmp"))
+    process.signal(:term)
+    wait(each(8s, 1m))
+    main_host().set_disk_fault(:ok)
+    expect process.wait_for_exit(1m) == 143
+    expect is_tmp_clean()
+  })
+}
+
 test "faults in the grader's machine never fail a student's case" {
   with_class(() => {
     write_file("/class/bo/recording.txt", "{idle}write 0 01\nwrite 1 01\n")
