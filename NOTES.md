@@ -35,7 +35,8 @@ SPEC.md is a brief, so these were decided without the owner.
 - A command is stopped once it has printed 256 bytes more than the longest expected contents.
 - A report shows up to the last 1,000 bytes of the failing command's standard error.
 - After Ctrl-C, SIGQUIT, SIGTERM or SIGHUP, the grades already printed stand, and no partial one is
-  printed. A grader that's killed outright leaves the running checks' folders in TMPDIR.
+  printed. The grader removes its folders first, however long that takes, unless Ctrl-C is pressed
+  again. A grader that's killed outright leaves the running checks' folders in TMPDIR.
 - `replay` takes any possible crash, even one that `--max-states` left out.
 - If a folder's name has a control character or isn't UTF-8, the command that repeats its case
   spells it as `$'…'`, which needs a shell such as bash or zsh.

@@ -101,8 +101,9 @@ fn run(command: Subcommand) -> u8 {
 fn main() -> u8 {
   command = cli.read<Subcommand>("crashgrade") catch e { return cli.report(e) }
 
-  // A signal cancels the checks, which then kill their commands and remove their disks.
-  (exit_code, received) = sockets.until_signal([:int, :term, :hup, :quit], 15s, () => {
+  // A signal cancels the checks, which then kill their commands and remove their disks. A second
+  // Ctrl-C ends the grader without waiting for that.
+  (exit_code, received) = sockets.until_signal([:int, :term, :hup, :quit], forever, () => {
     run(command) catch e { io.report(2, "crashgrade: {e}") }
   })
 

@@ -1,6 +1,7 @@
 // A temporary folder for a student's command, which is removed whatever modes the command set.
 import file_details
 import io
+import tasks
 
 pub fn with_folder<R: Owned, E>(work: fn(Path) -> R fails E | io.Error) -> R {
   io.with_temp_folder(folder => {
@@ -14,8 +15,9 @@ pub fn with_folder<R: Owned, E>(work: fn(Path) -> R fails E | io.Error) -> R {
   })
 }
 
+// This has no time limit, since a runaway command's files can take minutes to remove.
 fn remove(folder: Path) {
-  as_cleanup(() => {
+  tasks.uncanceled(forever, () => {
     io.remove_tree(folder, durable: false) catch io.Error { reason: :denied, .. } {
       unlock_tree(folder)
       io.remove_tree(folder, durable: false)
