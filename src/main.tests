@@ -235,6 +235,17 @@ test "a moment's delay in the grader doesn't excuse a command that hangs" {
   })
 }
 
+test "a command that overruns its limit while the grader is paused doesn't pass" {
+  with_class(() => {
+    Exec.register("/class/ann/recover", Script { steps: [:stdout("old"), :sleep(1m)] })
+    process = start_command("grade /class")
+    wait(1s)
+    main_host().pause(1h)
+    expect process.wait_for_exit(2h) is not none
+    expect not process.stdout().starts_with(ann_passes)
+  })
+}
+
 test "an image that can't be written isn't checked" {
   with_class(() => {
     fault = "error(Disk.write_at, {each(1..=8)}, failed({each("full", "other")}))"
