@@ -246,6 +246,17 @@ test "a command that overruns its limit while the grader is paused doesn't pass"
   })
 }
 
+test "no pause, whenever it comes and however long, lets a late command pass" {
+  with_class(() => {
+    steps: List<exec.ScriptStep> = [:stdout("old"), :sleep(each(600ms, 2s))]
+    Exec.register("/class/ann/recover", Script { steps: each(steps, steps.reversed()) })
+    process = start_command("replay /class/ann --line 2 --timeout 500ms")
+    wait(each(50ms, 450ms))
+    main_host().pause(each(200ms, 800ms, 3s))
+    expect process.wait_for_exit(1m) is some(exit_code) and exit_code != 0
+  })
+}
+
 test "an image that can't be written isn't checked" {
   with_class(() => {
     fault = "error(Disk.write_at, {each(1..=8)}, failed({each("full", "other")}))"
