@@ -105,6 +105,7 @@ fn run(program: Str, folder: Path, expected: [List<u8>], timeout: Duration) -> V
     expected.max_by(contents => contents.size) else panic("a graded crash expects something")
   output_limit = longest.size + extra_output_bytes
   var output = List<u8>()
+  started = Clock.monotonic()
   ended = exec.run_streaming(
     exec.any_program(program, ["disk.img"]),
     options,
@@ -132,6 +133,8 @@ fn run(program: Str, folder: Path, expected: [List<u8>], timeout: Duration) -> V
     fail UnfairRun.killed_from_outside
   }
 
+  // Nothing stops a command at its limit while the grader is held up.
+  if Clock.monotonic() - started > timeout { return failed(:timed_out, ended.error) }
   fault = judge(ended.status, output, expected) else return :passed
   failed(fault, ended.error)
 }
