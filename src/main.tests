@@ -235,6 +235,26 @@ test "a moment's delay in the grader doesn't excuse a command that hangs" {
   })
 }
 
+test "a moment's delay in the grader doesn't fail a command that needs most of its time" {
+  with_class(() => {
+    process = start_command("grade /class --timeout 1200ms")
+    wait(500ms)
+    main_host().pause(800ms)
+    expect process.wait_for_exit(1m) == 0 and process.stdout().starts_with(ann_passes)
+  })
+}
+
+// A runaway command can cause the pause itself, by leaving gigabytes for the grader to remove.
+test "a command that hangs gets a score even if the grader was held up meanwhile" {
+  with_class(() => {
+    Exec.register("/class/ann/recover", Script { steps: [:sleep(1h)] })
+    process = start_command("grade /class")
+    wait(4s)
+    main_host().pause(2s)
+    expect process.wait_for_exit(1m) == 0 and process.stdout().starts_with("ann: 0.0% ")
+  })
+}
+
 test "a command that overruns its limit while the grader is paused doesn't pass" {
   with_class(() => {
     Exec.register("/class/ann/recover", Script { steps: [:stdout("old"), :sleep(1m)] })
