@@ -4,7 +4,7 @@ import ./recording { parse }
 import ./recovery { Failure }
 import ./turns
 
-shared port Checks = CheckLog { begin, end, checked, peak }
+shared port Checks = CheckLog { begin, end, checked, under_way, peak }
 
 type CheckLog { states: List<State> = [], running: Int = 0, most_running: Int = 0 }
 
@@ -16,6 +16,7 @@ fn CheckLog.begin(edit self, take state: State) {
 
 fn CheckLog.end(edit self) { @running -= 1 }
 fn CheckLog.checked(self) -> List<State> { @states }
+fn CheckLog.under_way(self) -> Int { @running }
 fn CheckLog.peak(self) -> Int { @most_running }
 
 with Checks = CheckLog {}
@@ -69,6 +70,42 @@ test "as many checks run at once as there are jobs" {
   recording = eight_cases()
   _ = grade(recording, Plan { max_states: 8, jobs: 3 }, state => recover(recording, state, 1s))
   expect Checks.peak() == 3
+}
+
+// A recovery that hangs on any disk that has a "b". Otherwise it passes, unless over `cores` checks
+// are running at its start or its end.
+fn recover_on(cores: Int, recording: Recording, state: State, duration: Duration) -> Verdict {
+  Checks.begin(state)
+  was_crowded = Checks.under_way() > cores
+  _ = tasks.sleep(duration)
+  is_crowded = Checks.under_way() > cores
+  Checks.end()
+  if was_crowded or is_crowded or state.disk.any(id => recording.contents[id] == "b") {
+    :failed(Failure { fault: :timed_out })
+  } else {
+    :passed
+  }
+}
+
+type Few = Int where 1 <= it <= 6
+
+test "checks that crowd each other change neither full marks nor the reported case" (
+  steps: Steps,
+  jobs: Few,
+  cores: Few,
+  seed: u16,
+) {
+  recording = parse(model.recording_text(steps))
+  graded = grade(recording, Plan { max_states: model.no_limit, jobs }, state => {
+    var rng = random.stream(seed, Checks.checked().size)
+    recover_on(cores, recording, state, 1s * rng.below(100))
+  })
+
+  expected = model.distinct_crashes(steps)
+  expect graded.tally.passed + graded.tally.failed == expected.size and Checks.peak() <= jobs
+  earliest = expected.first_where(crash => crash.disk.contains("b"))
+  expect graded.tally.earliest?.crash
+    == earliest.map(crash => Crash { line: crash.line, lost: crash.lost })
 }
 
 type DiskFull {}
