@@ -13,13 +13,16 @@ SPEC.md is a brief, so these were decided without the owner.
 - **Whose fault is a SIGKILL?** The grader can't tell whether the student's code or something else used
   up the machine's memory, so that student is reported as not graded. Exit code 137 counts too, since
   that's how a script passes a SIGKILL on.
-- **Whose fault is a timeout while the grader was stopped,** as by Ctrl-Z or a stuck disk? If it was
-  stopped for a second or more during that check, it can't tell, so that student is not graded.
+- **Whose fault is a timeout?** Other checks or a pause in the grader can cause one, so the case is
+  run again alone, although SPEC.md says "checked once". A command that only hangs now and then may
+  pass that run. If the grader stops for a second or more during it, as by Ctrl-Z, and it times out,
+  the student is not graded. After one true hang, later timeouts are believed, so crowding can still
+  lower that student's score. Rechecking them all would be exact, but up to `--jobs` times slower.
 
 ## Rules that must always hold
 1. No crash takes away a write that a completed flush made safe.
-2. Identical disks with the same expected contents are checked once, and different ones are never
-   merged.
+2. Identical disks with the same expected contents are checked once, apart from the second run after
+   a timeout, and different ones are never merged.
 3. The case in my report is my earliest failing one in the recording, whichever check finished first.
 4. The steps in my report repeat that very case.
 5. I get full marks only if every case passed, and the grader's own trouble never fails a case.

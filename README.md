@@ -55,12 +55,16 @@ leave the same disk with the same expected contents are one *case*. The score is
 that pass, rounded down. The earliest failure is the one at the lowest line, then with the fewest
 lost writes, then with the oldest.
 
+A case that runs out of time is run again with no other check running, and the second run counts.
+Once a case has run out of time that way, that student's later timeouts count at once, unless the
+grader was paused during them.
+
 | Option of `grade` | Default | Meaning |
 |-|-|-|
 | `--max-states N` | 64 | The most crashes to try at one line. 64 covers six unflushed writes in full. With more, it tries those that lose or keep the fewest, newest writes first, and the report says so. |
 | `--jobs N` | the number of cores | How many checks run at once. Students are graded in turn, by name. |
 | `--timeout TIME` | `5s` | The limit for one check, by the wall clock, so leave room for a busy machine. |
-| `--budget TIME` | none | When to stop queuing one student's cases. Queued ones finish, and the rest earn nothing. |
+| `--budget TIME` | none | When to stop queuing one student's cases. Queued ones finish, with any second runs, and the rest earn nothing. |
 
 `grade` exits with 0 if everyone was graded in full, whatever their scores, and with 1 if someone ran
 out of budget or was `not graded`, as for a malformed recording. `replay` exits with 0 if the case
@@ -98,4 +102,5 @@ in test/ grade long recordings, oddly named folders, and real commands that cras
 processes behind or are interrupted. slow/wide.sh needs a quiet machine, so it's run by hand.
 
 Checked at run time: a timeout doesn't count against a student if the grader itself stopped for a
-second or more during that check. A shorter delay, or a machine that's just busy, isn't noticed.
+second or more during that check. A shorter delay, or a machine that's just busy, isn't noticed, so
+only the second run guards against those.

@@ -14,7 +14,7 @@ mkdir "$class/ann"
   awk 'BEGIN { for (i = 0; i < 5000; i++) print "write", (i == 500), "01" }'
   printf 'must "ok"\nmust "ok"\n'
 } > "$class/ann/recording.txt"
-printf '#!/bin/sh\nsleep 0.3; printf ok\n' > "$class/ann/recover"
+printf '#!/bin/sh\necho >> "%s"; sleep 0.3; printf ok\n' "$class/runs" > "$class/ann/recover"
 chmod +x "$class/ann/recover"
 
 "$PROGRAM" grade "$class" --max-states 65536 --timeout 600ms > "$class/out"
@@ -22,3 +22,6 @@ diff - "$class/out" <<'END'
 ann: 100.0% (4 of 4 cases passed, merged from 131,072 crashes)
   --max-states left states out at 2 of 2 crash points
 END
+
+# A recheck would hide the timeout.
+[ "$(wc -l < "$class/runs")" = 4 ]

@@ -3,8 +3,9 @@ import queue { Queue }
 import tasks
 import ./crashes { Coverage, Crash, Seen, State }
 import ./losses
+import ./rechecks { Machine, Usage }
 import ./recording { Recording }
-import ./recovery { Verdict }
+import ./recovery { UnfairRun, Verdict }
 import ./tally { Tally }
 
 pub type Jobs = Int where 1 <= it <= 256
@@ -30,9 +31,9 @@ shared port Results = Tally { add, add_unchecked, snapshot }
 pub fn grade<E>(
   recording: Recording,
   plan: Plan,
-  check: concurrent fn(State) -> Verdict fails E,
+  check: concurrent fn(State) -> Verdict fails E | UnfairRun,
 ) -> Grade {
-  with Results = Tally.new() {
+  with Results = Tally.new(), Machine = Usage.new() {
     // The queue is short, so only a few disks are in memory at a time.
     (coverage, _) = Queue<Case>.new(plan.jobs).with_handle(
       cases => tasks.all(
@@ -42,7 +43,13 @@ pub fn grade<E>(
           listed
         },
         () => tasks.each_index(plan.jobs, _ => {
-          while queue.pop(cases) is :ok(case) { Results.add(case.crash, check(case.state)) }
+          while queue.pop(cases) is :ok(case) {
+            verdict = rechecks.fair_verdict(case.crash, () => check(case.state)) catch NoAnswer(_) {
+              fail Canceled {}
+            }
+
+            Results.add(case.crash, verdict)
+          }
         }),
       )
     )

@@ -108,6 +108,26 @@ test "checks that crowd each other change neither full marks nor the reported ca
     == earliest.map(crash => Crash { line: crash.line, lost: crash.lost })
 }
 
+test "a command that always hangs costs just one recheck, however the tasks interleave" {
+  recording = eight_cases()
+  graded = simulate(only: [], () => grade(recording, Plan { max_states: 8, jobs: 4 }, state => {
+    recover_on(0, recording, state, 1m)
+  }))
+
+  expect graded.tally.failed == 8 and Checks.checked().size == 8 + 1
+}
+
+test "checks run in parallel again after a recheck" {
+  recording = eight_cases()
+  started = Clock.monotonic()
+  _ = grade(
+    recording,
+    Plan { max_states: 8, jobs: 4 },
+    state => recover_on(0, recording, state, 1m),
+  )
+  expect Clock.monotonic() - started == 3m
+}
+
 type DiskFull {}
 
 test "a check without a verdict gives no grade" {
@@ -117,6 +137,22 @@ test "a check without a verdict gives no grade" {
     if Checks.checked().size == broken_at { fail DiskFull {} }
     recover(recording, state, 1s)
   }) fails DiskFull {}
+}
+
+test "a recheck without a verdict gives no grade, and leaves no task waiting" {
+  recording = eight_cases()
+  broken_at = each(0..9)
+  expect grade(recording, Plan { max_states: 8, jobs: 4 }, state => {
+    if Checks.checked().size == broken_at { fail DiskFull {} }
+    recover_on(0, recording, state, 1s)
+  }) fails DiskFull {}
+}
+
+test "a run that's canceled around a recheck gives no grade" {
+  recording = eight_cases()
+  expect tasks.limit_waits(each(500ms, 1500ms, 2500ms), () => {
+    grade(recording, Plan { max_states: 8, jobs: 4 }, state => recover_on(0, recording, state, 1s))
+  }) fails Canceled {}
 }
 
 test "a canceled run gives no grade" {

@@ -204,9 +204,23 @@ test "faults in the grader's machine never fail a student's case" {
 
 test "a check that runs out of time while the grader is paused fails no case" {
   with_class(() => {
+    unpaused = run_command("grade /class -j 2")
     process = start_command("grade /class -j 2")
     wait(1500ms)
     main_host().pause(each(5s, 1h))
+    expect process.wait_for_exit(2h) == 0 and process.stdout() == unpaused.stdout
+    expect is_tmp_clean()
+  })
+}
+
+test "a student isn't graded if a pause spoils the recheck too" {
+  with_class(() => {
+    process = start_command("grade /class -j 2")
+    wait(1500ms)
+    pause = each(5s, 1h)
+    main_host().pause(pause)
+    wait(pause + 500ms)
+    main_host().pause(pause)
     expect process.wait_for_exit(2h) == 1
     expect process.stdout()
       == "{ann_passes}bo: not graded: "

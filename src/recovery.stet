@@ -21,6 +21,8 @@ pub data Failure { fault: Fault, errors: List<u8> = [] }
 
 pub type Verdict = passed | failed(Failure)
 
+pub fn Verdict.is_timeout(self) -> Bool { self is :failed(Failure { fault: :timed_out, .. }) }
+
 // How much output to keep beyond the longest expected contents, to show what went wrong.
 const extra_output_bytes = 256
 
@@ -56,10 +58,7 @@ pub fn check(program: Str, recording: Recording, state: State, timeout: Duration
     (verdict, was_paused) = pauses.watch(() => run(program, folder, expected, timeout))
 
     // The command may have finished in time, or been waiting for its output to be read.
-    if was_paused and verdict is :failed(Failure { fault: :timed_out, .. }) {
-      fail UnfairRun.grader_paused
-    }
-
+    if was_paused and verdict.is_timeout() { fail UnfairRun.grader_paused }
     verdict
   })
 }
