@@ -124,10 +124,10 @@ pub fn Seen.add(edit self, state: State) -> Bool {
     @digests.has(other) == ((old @digests).has(other) or other == digest(state))
   }
 
-  @digests.add(digest(state))
+  @digests.add(sha256.sha256(bytes.encode(state)))
 }
 
-fn digest(state: State) -> [u8; 32] { sha256.sha256(bytes.encode(state)) }
+spec fn digest(state: State) -> [u8; 32] { sha256.sha256(bytes.encode(state)) }
 
 // Different states have different bytes, so only a collision in SHA-256 could merge them.
 claim every state: State { bytes.try_decode<State>(bytes.encode(state)) == state }

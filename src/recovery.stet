@@ -51,6 +51,7 @@ type TooMuchOutput {}
 pub fn check(program: Str, recording: Recording, state: State, timeout: Duration) -> Verdict {
   claim before run { write_image(disk: state.disk) returned _ }
   claim if succeeds and result is :passed { judge returned none }
+  claim before judge(_, _, allowed) { allowed == state.expected.map(id => recording.contents[id]) }
 
   expected = state.expected.map(id => recording.contents[id])
   scratch.with_folder(folder => {

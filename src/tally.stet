@@ -54,7 +54,11 @@ pub fn Tally.add_unchecked(edit self) {
   @unchecked += 1
 }
 
-pub fn Tally.snapshot(self) -> Tally { self }
+pub fn Tally.snapshot(self) -> Tally {
+  claim result == self
+
+  self
+}
 
 pub fn Tally.cases(self) -> Int { @passed + @failed + @unchecked }
 

@@ -25,3 +25,9 @@ repeats: 100.0% (5 of 5 cases passed, merged from 600,001 crashes)
 varies: 100.0% (2,001 of 2,001 cases passed, merged from 6,001 crashes)
 all-subsets: 100.0% (512 of 512 cases passed, merged from 65,536 crashes)
 END
+
+# A block beyond 4 GiB is in its place in the image.
+add_student far/ann 'print "must 01\nwrite 2000000 01\nflush"'
+sed -i '1s/.*/disk 4096 2000001/' far/ann/recording.txt
+echo 'tail -c 4096 "$1" | head -c 1' >> far/ann/recover
+"$PROGRAM" replay far/ann --line 4 --timeout 1m
