@@ -18,6 +18,16 @@ SPEC.md is a brief, so these were decided without the owner.
   pass that run. If the grader stops for a second or more during it, as by Ctrl-Z, and it times out,
   the student is not graded. After one true hang, later timeouts are believed, so crowding can still
   lower that student's score. Rechecking them all would be exact, but up to `--jobs` times slower.
+- **Should the time limit count CPU time?** It's by the wall clock, so other programs that keep the
+  machine busy through both runs can still fail correct code.
+- **Should `--budget` stop the listing too?** It doesn't, since the score needs the number of cases.
+  That takes time by the square of the writes: over two minutes for 20,000 that are never flushed.
+  To stop there, a student who ran out would get no score, or one out of the cases listed so far.
+- **Should sizes be limited?** They aren't, since any limit refuses some valid work. A recording that
+  doesn't fit in memory ends the run for the rest of the class. A command can fill TMPDIR, and one
+  that then can't write fails its case.
+- **Should a later run clean up after a grader that was killed outright?** It doesn't. The running
+  checks' folders stay in TMPDIR, and a `--save` file may be left partly written.
 
 ## Rules that must always hold
 1. No crash takes away a write that a completed flush made safe.
@@ -34,12 +44,14 @@ SPEC.md is a brief, so these were decided without the owner.
 - Plain files and hidden folders in the class are ignored. A student's folder can't be a link that
   leaves the class, and recording.txt can't be a link at all.
 - Cases are merged within one student, never across students.
-- After a command exits, the processes that it started have half a second to follow.
+- After a command exits, the processes that it started have half a second to follow, or until its
+  time limit if that's sooner.
 - A command is stopped once it has printed 256 bytes more than the longest expected contents.
-- A report shows up to the last 1,000 bytes of the failing command's standard error.
+- A report shows up to the last 1,000 bytes of the failing command's standard error, but none if the
+  command was stopped for printing too much.
 - After Ctrl-C, SIGQUIT, SIGTERM or SIGHUP, the grades already printed stand, and no partial one is
   printed. The grader removes its folders first, however long that takes, unless Ctrl-C is pressed
-  again. A grader that's killed outright leaves the running checks' folders in TMPDIR.
+  again.
 - `replay` takes any possible crash, even one that `--max-states` left out.
 - If a folder's name has a control character or isn't UTF-8, the command that repeats its case
   spells it as `$'…'`, which needs a shell such as bash or zsh.

@@ -47,7 +47,7 @@ the disk before it.
 **`recover`** is an executable. It's run as `recover disk.img` in a new temporary folder, with no
 input, and with your PATH but not your other variables. HOME and TMPDIR are that folder. It may
 change the image. To pass, it prints the file system's contents exactly as one of the expected DATA
-has them, exits with 0 in time, and leaves no process running.
+has them, exits with 0, and leaves no process running, all within its time limit.
 
 ## Cases and scores
 The power may fail after any event, losing any of the writes since the last flush. Crashes that
@@ -68,7 +68,7 @@ grader was paused during them.
 
 `grade` exits with 0 if everyone was graded in full, whatever their scores, and with 1 if someone ran
 out of budget or was `not graded`, as for a malformed recording. `replay` exits with 0 if the case
-passes and 1 if it fails. Both exit with 2 on any other error.
+passes and 1 if it fails. Both exit with 2 on any other error, or 102 if memory runs out.
 
 ## What's proved and what's tested
 Proved, of the events that were read from a recording:
@@ -92,14 +92,17 @@ Proved, of the events that were read from a recording:
 - The score is the share of tallied cases that passed, and is 100% exactly when all of them did.
 - A command is only run once its image has been written without an error, and only passes if an exit
   status and output were accepted. Those are accepted exactly when they are 0 and one of the expected
-  contents. Collecting them from the command is only tested.
+  contents of that case. Collecting them from the command, and timing it, are only tested.
+- If an image can't be written in full, the grader tries to remove it, and never a file that was
+  already there.
 
-The rest is only tested, including what a recording's text is read as and what an image file holds.
-Listing, merging, images, replaying and parallel checking are compared with a slow model. Reports,
-time limits, the number of jobs, signals, pauses, cleanup and a failing disk are tried on a simulated
-machine. Other tests see that listing cases and writing images let running checks go on. The scripts
-in test/ grade long recordings, oddly named folders, and real commands that crash, hang, flood, leave
-processes behind or are interrupted. slow/wide.sh needs a quiet machine, so it's run by hand.
+The rest is only tested, including what a recording's text is read as, what an image file holds, and
+the numbers that a report prints. Listing, merging, images, replaying, parallel checking and second
+runs are compared with a slow model. Reports, options, time limits, signals, pauses, cleanup and a
+failing disk are tried on a simulated machine. Other tests see that listing cases and writing images
+let running checks go on. The scripts in test/ grade long recordings, oddly named folders, and real
+commands that crash, hang, flood, leave processes behind, run inside scripts or are interrupted.
+slow/wide.sh needs a quiet machine, so it's run by hand.
 
 Checked at run time: a timeout doesn't count against a student if the grader itself stopped for a
 second or more during that check. A shorter delay, or a machine that's just busy, isn't noticed, so
